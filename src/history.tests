@@ -1,0 +1,56 @@
+fn flows_of(lines: [Str]) -> List<Flow> {
+  var history = History.new()
+  for line in lines { history.add_line(line) }
+  history.flows()
+}
+
+test "a line is a date and a signed amount of cents" {
+  expect flows_of(["2026-03-02,-125000", "2026-03-03,+7", " 2026-03-04 , 0 "]) == [-125000, 0, 7]
+}
+
+test "any date and flow read back" (date: Date, flow: Flow) {
+  expect parse_entry("{date},{flow}") == Entry { date, flow }
+}
+
+test "blank lines and the header hold no flow" {
+  expect flows_of(["date,cents", "", " \t", "Date,Cents"]).is_empty()
+}
+
+test "lines with the same date are one day" {
+  expect flows_of(["2026-03-02,-500", "2026-03-01,9", "2026-03-02,200"]) == [-300, 9]
+}
+
+test "a line needs a comma" {
+  expect flows_of([each("2026-03-02", "-500", "2026-03-02 -500")]) fails Problem.no_comma
+}
+
+test "a line needs a real date" {
+  date = each("", "2026-02-29", "2026-13-01", "2026-3-2", "02/03/2026", "2026-03-02T00:00")
+  expect flows_of(["{date},5"]) fails Problem.bad_date
+}
+
+test "an amount that isn't whole cents is never guessed at" {
+  amount =
+    each("", "-", "12.50", "12.00", "1,250", "1_250", "1e3", "$5", "(5)", "--5", "5-", "0x10")
+  expect flows_of(["2026-03-02,{amount}"]) fails Problem.bad_amount
+}
+
+test "an amount beyond the limit is refused" {
+  amount = each("1000000000000001", "-1000000000000001", "99999999999999999999")
+  expect flows_of(["2026-03-02,{amount}"]) fails Problem.bad_amount
+}
+
+test "a day's total can't pass the limit either" {
+  expect flows_of(["2026-03-02,-1000000000000000", "2026-03-02,-1"]) fails Problem.day_too_large
+}
+
+test "a damaged line is skipped or read, and never panics" (position: u8, byte: u8) {
+  var line = copy "2026-03-02,-125000".bytes, history = History.new()
+  line[Int(position) % line.size] = byte
+  history.add_line(line) catch _ {
+    expect history.flows().is_empty()
+    return
+  }
+
+  expect history.flows().size == 1
+}

@@ -1,0 +1,10 @@
+// Amounts of money, and rates of interest.
+
+// Costs are worked out in floats, which can't tell one cent from the next much above twice this.
+pub const max_cents = 1_000_000_000_000_000
+
+// An amount that the treasurer gives: a floor, a fee or the depth of an overdraft.
+pub type Cents = Int where 0 <= it <= max_cents
+
+// A day's net flow in cents, which is negative if more went out than came in.
+pub type Flow = Int where -max_cents <= it <= max_cents
