@@ -8,3 +8,7 @@ pub type Cents = Int where 0 <= it <= max_cents
 
 // A day's net flow in cents, which is negative if more went out than came in.
 pub type Flow = Int where -max_cents <= it <= max_cents
+
+// A yearly rate of interest. At a negative one, more idle cash would always be cheaper and no
+// target would be best. The upper limit keeps every cost within 64 bits.
+pub type Percent = Decimal(6) where 0 <= it <= 10_000

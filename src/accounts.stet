@@ -1,0 +1,41 @@
+// The accounts file, which has each account's floor and overdraft fee schedule.
+import json { Json }
+import ./money { Cents, Percent }
+
+// An account's name also names its history file.
+pub type Name = Text where not it.is_blank(), "can't be blank", not it.has('/'), "can't have a /"
+
+// The fee for a day that ends overdrawn by more than `over_cents`.
+pub data Tier { over_cents: Cents = 0, fee_cents: Cents }
+
+pub type Tiers = List<Tier> where is_rising(it), "must be in rising order of over_cents"
+
+// An overdrawn day pays the fee of the deepest tier that it reaches, and a day's interest on the
+// whole overdraft.
+pub data Schedule { tiers: Tiers, interest_percent: Percent = 0 }
+
+pub data Account { name: Name, floor_cents: Cents = 0, overdraft: Schedule }
+
+Account is Json
+
+pub type Invalid { reason: Text }
+
+fn is_rising(tiers: [Tier]) -> Bool {
+  every i in 1..tiers.size { tiers[i - 1].over_cents < tiers[i].over_cents }
+}
+
+pub fn parse(file: [u8]) -> List<Account> {
+  // Strict, because a misspelled floor would otherwise be read as no floor.
+  accounts = json.decode_strict<List<Account>>(file) catch e { fail Invalid { reason: "{e}" } }
+
+  var names = Set<Text>()
+  for account in accounts {
+    if names.has(account.name) {
+      fail Invalid { reason: "two accounts are named {account.name}" }
+    }
+
+    names.add(account.name)
+  }
+
+  accounts
+}

@@ -1,0 +1,70 @@
+// Returns why the file is refused.
+fn refusal(file: Str) -> Text {
+  _ = parse(file) catch e { return e.reason }
+  "accepted"
+}
+
+// Returns a file with one account, which has these members as well as those that it needs.
+fn account_with(members: Str) -> Text { `[{"name":"a","overdraft":{"tiers":[]},` + members + "}]" }
+
+fn schedule_with(members: Str) -> Text { `[{"name":"a","overdraft":{` + members + "}}]" }
+
+test "an account has a name, a floor and a fee schedule" {
+  file = `[{"name":"payroll","floor_cents":500,"overdraft":{"interest_percent":18.5,`
+    + `"tiers":[{"fee_cents":3500},{"over_cents":100000,"fee_cents":9000}]}}]`
+  overdraft = Schedule {
+    tiers: [Tier { fee_cents: 3500 }, Tier { over_cents: 100_000, fee_cents: 9000 }],
+    interest_percent: 18.5,
+  }
+
+  expect parse(file) == [Account { name: "payroll", floor_cents: 500, overdraft }]
+}
+
+test "the floor and the overdraft's interest may be left out" {
+  expect parse(schedule_with(`"tiers":[]`))
+    == [Account { name: "a", floor_cents: 0, overdraft: Schedule { tiers: [] } }]
+}
+
+test "a floor is read exactly" (floor: Cents) {
+  expect parse(account_with("\"floor_cents\":{floor}"))[0].floor_cents == floor
+}
+
+test "a floor that's misspelled, repeated or not whole cents is refused" {
+  members = each(
+    `"floor":500`,
+    `"floor_cents":500,"floor_cents":0`,
+    `"floor_cents":500.5`,
+    `"floor_cents":"500"`,
+    `"floor_cents":null`,
+    `"floor_cents":-1`,
+    `"floor_cents":1000000000000001`,
+  )
+  expect refusal(account_with(members)).contains("floor")
+}
+
+test "a fee schedule that's incomplete, misspelled or negative is refused" {
+  members = each(
+    `"interest_percent":5`,
+    `"tiers":[{"over_cents":5}]`,
+    `"tiers":[{"over":5,"fee_cents":1}]`,
+    `"tiers":[{"fee_cents":-1}]`,
+    `"tiers":[],"interest":5`,
+    `"tiers":[],"interest_percent":-5`,
+  )
+  expect refusal(schedule_with(members)).contains("overdraft")
+}
+
+test "tiers that tie or are out of order are refused" {
+  tiers = `{"over_cents":5,"fee_cents":1},{"fee_cents":2,"over_cents":` + each("5", "4") + "}"
+  expect refusal(schedule_with("\"tiers\":[{tiers}]")).contains("rising order")
+}
+
+test "a name has to be usable as a file's" {
+  name = each("", " ", "../a")
+  expect refusal(`[{"overdraft":{"tiers":[]},"name":"` + name + `"}]`).contains("name")
+}
+
+test "two accounts can't share a name" {
+  account = `{"name":"a","overdraft":{"tiers":[]}}`
+  expect refusal("[{account},{account}]") == "two accounts are named a"
+}
