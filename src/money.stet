@@ -12,3 +12,11 @@ pub type Flow = Int where -max_cents <= it <= max_cents
 // A yearly rate of interest. At a negative one, more idle cash would always be cheaper and no
 // target would be best. The upper limit keeps every cost within 64 bits.
 pub type Percent = Decimal(6) where 0 <= it <= 10_000
+
+// A balance to leave in an account, in cents. It may have to be above the largest outflow.
+pub type Balance = Int where 0 <= it <= 2 * max_cents
+
+const days_per_year = 365.0
+
+// Returns the share of a balance that a day's interest comes to.
+pub fn daily_rate(yearly: Percent) -> F64 { F64(yearly) / 100.0 / days_per_year }

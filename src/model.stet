@@ -1,0 +1,94 @@
+// What a target balance is expected to cost each day.
+//
+// The account holds the target overnight, and forgoes interest on it. The next day is like one of
+// the history's, each as likely as another, but its amount varies normally around that day's. The
+// variation stands for days that the history hasn't seen yet, and gives the cost curve its slopes.
+import math { tau }
+import extra/dual { Dual, Elementary }
+import ./accounts { Schedule }
+import ./money { Balance, Flow, Percent, daily_rate }
+
+// The standard deviation of a day's amount, as a share of it.
+const variation = 0.1
+
+// A chance that's this many standard deviations out is under 10^-18, and is taken to be none.
+const negligible_deviations = 9.0
+
+// A cost in cents a day. `fees` includes the interest that's charged on an overdraft.
+pub data Cost<T: Float> { fees: T, idle: T }
+
+pub Cost is vector
+
+pub fn Cost.total<T: Float>(self) -> T { @fees + @idle }
+
+pub type Flows = List<Flow> where it.size > 0
+
+// `rate` is what cash earns elsewhere.
+pub data Model { flows: Flows, overdraft: Schedule, rate: Percent }
+
+// A point on the cost curve, with the total's first and second slopes in the target.
+pub data Point { target: Balance, cost: Cost<F64>, slope: F64, curvature: F64 }
+
+// The chance that a standard normal variable is below z.
+fn normal_cdf<T: Elementary>(z: T) -> T { 0.5 * (-z / F64(2).sqrt()).erfc() }
+
+fn normal_density<T: Elementary>(z: T) -> T { (-0.5 * z * z).exp() / tau.sqrt() }
+
+// The chance that an outflow which is usually `usual` comes to more than `level`.
+fn chance_above<T: Elementary>(usual: F64, level: T) -> T {
+  z = (usual - level) / (variation * usual)
+  if z.real() < -negligible_deviations { return T(0) }
+  if z.real() > negligible_deviations { return T(1) }
+  normal_cdf(z)
+}
+
+// How far above `level` that outflow comes on average, counting 0 when it's below.
+fn expected_excess<T: Elementary>(usual: F64, level: T) -> T {
+  deviation = variation * usual
+  z = (usual - level) / deviation
+  if z.real() < -negligible_deviations { return T(0) }
+  if z.real() > negligible_deviations { return usual - level }
+  deviation * (normal_density(z) + z * normal_cdf(z))
+}
+
+// The expected fees of a day that's like one whose net flow was `flow`.
+fn expected_fees<T: Elementary>(overdraft: Schedule, flow: Flow, target: T) -> T {
+  if flow >= 0 { return T(0) }
+
+  outflow = F64(-flow)
+  var fees = daily_rate(overdraft.interest_percent) * expected_excess(outflow, target)
+  var reaches_deeper_tier = T(0)
+  for tier in reverse overdraft.tiers {
+    reaches_tier = chance_above(outflow, target + F64(tier.over_cents))
+    fees += F64(tier.fee_cents) * (reaches_tier - reaches_deeper_tier)
+    reaches_deeper_tier = reaches_tier
+  }
+
+  fees
+}
+
+fn Model.expected_cost<T: Elementary>(self, target: T) -> Cost<T> {
+  idle = daily_rate(@rate) * target
+  var sum = Cost { fees: T(0), idle: T(0) }
+  for flow in @flows {
+    sum += Cost { fees: expected_fees(@overdraft, flow, target), idle }
+  }
+
+  sum / F64(@flows.size)
+}
+
+pub fn Model.cost_at(self, target: Balance) -> Cost<F64> { @expected_cost(F64(target)) }
+
+pub fn Model.point_at(self, target: Balance) -> Point {
+  claim result.target == target
+
+  [variable] = Dual.variables(Dual.variables([F64(target)]))
+  cost = @expected_cost(variable)
+  slope = cost.total().d[0]
+  Point {
+    target,
+    cost: Cost { fees: cost.fees.real(), idle: cost.idle.real() },
+    slope: slope.v,
+    curvature: slope.d[0],
+  }
+}

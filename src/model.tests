@@ -1,0 +1,88 @@
+import ./accounts { Tier }
+
+const flat_fee = Schedule { tiers: [Tier { fee_cents: 3500 }] }
+
+const tiered = Schedule {
+  tiers: [Tier { over_cents: 500, fee_cents: 3500 }, Tier { over_cents: 20_000, fee_cents: 9000 }],
+  interest_percent: 18.25,
+}
+
+fn fees_at(flows: Flows, overdraft: Schedule, target: Balance) -> F64 {
+  Model { flows, overdraft, rate: 5 }.cost_at(target).fees
+}
+
+test "costs are added part by part" {
+  sum = Cost { fees: 1.0, idle: 20.0 } + Cost { fees: 3.0, idle: 40.0 }
+  expect sum == Cost { fees: 4.0, idle: 60.0 } and sum.total() == 64.0
+}
+
+test "the target forgoes a 365th of the yearly rate each day" {
+  cost = Model { flows: [0, 500], overdraft: tiered, rate: 3.65 }.cost_at(1_000_000)
+  expect cost.fees == 0.0 and cost.idle.is_near(100.0, 1e-9)
+}
+
+test "with no balance, every day with an outflow pays the fee, and no other does" {
+  expect fees_at([-1, -900_000, 0, 70], flat_fee, 0) == 1750.0
+}
+
+test "a balance that just covers the usual outflow pays half the time" {
+  expect fees_at([-100_000], flat_fee, 100_000).is_near(1750.0, 1e-9)
+}
+
+test "a day pays only its deepest tier, and interest on the whole overdraft" {
+  expect fees_at([-1_000_000], tiered, 0).is_near(9000.0 + 500.0, 1e-9)
+  expect fees_at([-5000], tiered, 0).is_near(3500.0 + 2.5, 1e-9)
+  expect fees_at([-200], tiered, 0).is_near(0.1, 1e-9)
+}
+
+test "a large receipt isn't taken for a risk" {
+  expect fees_at([-1000, 1], tiered, 400) == fees_at([-1000, money.max_cents], tiered, 400)
+}
+
+// What the bank charges for one day that ends at `balance`.
+fn charge(overdraft: Schedule, balance: F64) -> F64 {
+  if balance >= 0.0 { return 0.0 }
+  var fee = 0
+  for tier in overdraft.tiers {
+    if -balance > F64(tier.over_cents) { fee = tier.fee_cents }
+  }
+
+  F64(fee) - balance * F64(overdraft.interest_percent) / 36_500.0
+}
+
+// Averages the charge over thin slices of each day's bell curve, and uses none of the formulas.
+fn plain_fees(flows: [Flow], overdraft: Schedule, target: Balance) -> F64 {
+  var charges = 0.0, weights = 0.0
+  for flow in flows {
+    for slice in -60_000..60_000 {
+      z = (F64(slice) + 0.5) / 10_000.0
+      weight = (-z * z / 2.0).exp()
+      charges += weight * charge(overdraft, F64(target) + F64(flow) * (1.0 + z / 10.0))
+      weights += weight
+    }
+  }
+
+  charges / weights
+}
+
+test "the expected fees are the average of what the bank would charge" {
+  flows: Flows = [-100_000, -30_000, 0, 45_000]
+  overdraft = each(tiered, Schedule { tiers: [], interest_percent: 5000 })
+  target = each(0, 10_000, 29_000, 80_000, 100_000, 125_000)
+
+  // A slice holds at most 0.004% of a day, which is how much may fall in the wrong tier.
+  expect fees_at(flows, overdraft, target).is_near(plain_fees(flows, overdraft, target), 0.1)
+}
+
+test "a point's slopes are those of the cost curve" {
+  model = Model { flows: [-100_000, -30_000, 0, 45_000], overdraft: tiered, rate: 5 }
+  target = each(11, 10_000, 29_000, 80_000, 100_000, 125_000, 300_000)
+  point = model.point_at(target)
+  below = model.cost_at(target - 10).total()
+  here = model.cost_at(target).total()
+  above = model.cost_at(target + 10).total()
+
+  expect point.cost.total().is_near(here, 1e-9)
+  expect point.slope.is_near((above - below) / 20.0, 1e-6)
+  expect point.curvature.is_near((above - 2.0 * here + below) / 100.0, 1e-9)
+}
