@@ -6,7 +6,7 @@
 import math { tau }
 import extra/dual { Dual, Elementary }
 import ./accounts { Schedule }
-import ./money { Balance, Flow, Percent, daily_rate }
+import ./money { Balance, Cents, Flow, Percent, daily_rate }
 
 // The standard deviation of a day's amount, as a share of it.
 const variation = 0.1
@@ -91,4 +91,11 @@ pub fn Model.point_at(self, target: Balance) -> Point {
     slope: slope.v,
     curvature: slope.d[0],
   }
+}
+
+// Returns a balance from which no fees are expected. Twice an outflow is ten deviations above it.
+pub fn Model.safe_balance(self) -> Balance {
+  var largest_outflow: Cents = 0
+  for flow in @flows { largest_outflow = max(largest_outflow, -flow) }
+  2 * largest_outflow
 }

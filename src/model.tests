@@ -86,3 +86,7 @@ test "a point's slopes are those of the cost curve" {
   expect point.slope.is_near((above - below) / 20.0, 1e-6)
   expect point.curvature.is_near((above - 2.0 * here + below) / 100.0, 1e-9)
 }
+
+test "no fees are expected at the safe balance" (model: Model) {
+  expect model.cost_at(model.safe_balance()).fees == 0.0
+}

@@ -1,0 +1,84 @@
+import random
+import ./accounts { Schedule, Tier }
+import ./model { Flows }
+import ./money { Flow, Percent }
+
+fn flat_fee_model(flows: Flows, fee_cents: money.Cents, rate: Percent) -> Model {
+  Model { flows, overdraft: Schedule { tiers: [Tier { fee_cents }] }, rate }
+}
+
+// Tries every cent from the floor up to `last`, and uses no slopes.
+fn least_cost(model: Model, floor: Balance, last: Balance) -> F64 {
+  var least = F64.infinity()
+  for target in floor..=last { least = min(least, model.cost_at(target).total()) }
+  least
+}
+
+test "with only interest to pay, the target is the quantile that the two rates give" {
+  // The chance of an overdraft should be 2.5 in 100, which is 1.959964 deviations out.
+  overdraft = Schedule { tiers: [], interest_percent: 100 }
+  expect cheapest_target(Model { flows: [-1_000_000], overdraft, rate: 2.5 }, 0) == 1_195_996
+}
+
+test "an account that never pays out stays at its floor" {
+  floor = each(0, 1, 250_000)
+  expect cheapest_target(flat_fee_model([0, 5, 900_000], 3500, 5), floor) == floor
+}
+
+test "a floor above the cheapest balance is the target" {
+  model = flat_fee_model([-100_000], 3500, 5)
+  unbound = cheapest_target(model, 0)
+  expect cheapest_target(model, unbound - 1) == unbound
+  expect cheapest_target(model, unbound + 1) == unbound + 1
+}
+
+test "it goes past the first dip when payroll is worth covering, and not otherwise" {
+  flows: Flows = List.filled(9, Flow(-10_000)) + [-1_000_000]
+  expect 1_000_000 < cheapest_target(flat_fee_model(flows, 3500, 5), 0) < 1_400_000
+  expect 10_000 < cheapest_target(flat_fee_model(flows, 1000, 5), 0) < 15_000
+}
+
+test "if cash earns nothing elsewhere, the target leaves no fees" {
+  model = flat_fee_model([-100_000, 300], 3500, 0)
+  target = cheapest_target(model, 0)
+  expect model.cost_at(target).total() == 0.0 and target <= 200_000
+}
+
+test "if nothing costs anything, the target is the floor" {
+  expect cheapest_target(flat_fee_model([-100_000], 0, 0), 7) == 7
+}
+
+test "the search doesn't creep where the two rates cancel" {
+  overdraft = Schedule { tiers: [Tier { over_cents: 2, fee_cents: 2 }], interest_percent: 0.000003 }
+  model = Model { flows: [2, 0, -999_999_999_999_999], overdraft, rate: 0.000001 }
+  expect model.cost_at(cheapest_target(model, 3)).total().is_near(model.cost_at(3).total(), 1e-9)
+}
+
+// The amounts are small enough to try every cent, and the fees and rates are of a size to compete.
+fn small_model(seed: u64) -> Model {
+  var rng = random.new(seed), tiers = List<Tier>(), over_cents = rng.below(2) * rng.below(100)
+  for _ in 0..rng.below(4) {
+    tiers.push(Tier { over_cents, fee_cents: rng.below(60) })
+    over_cents += 1 + rng.below(500)
+  }
+
+  var flows = List<Flow>()
+  for _ in 0..=rng.below(8) { flows.push(20 - rng.below(1 << (3 + rng.below(9)))) }
+  overdraft = Schedule { tiers, interest_percent: Percent(rng.below(2) * rng.below(2000)) }
+  Model { flows, overdraft, rate: Percent(rng.below(1000)) }
+}
+
+test "no cent is cheaper than the target" (seed: u64, floor: u8) {
+  model = small_model(seed)
+  target = cheapest_target(model, Int(floor))
+  expect model.cost_at(target).total() <= least_cost(model, Int(floor), 5000) + 1e-9
+}
+
+test "no balance is cheaper than the target, at any scale" (
+  model: Model,
+  floor: Balance,
+  other: Balance,
+) {
+  cost = model.cost_at(cheapest_target(model, floor)).total()
+  expect cost <= model.cost_at(max(other, floor)).total() * (1.0 + 1e-12)
+}
