@@ -20,3 +20,10 @@ const days_per_year = 365.0
 
 // Returns the share of a balance that a day's interest comes to.
 pub fn daily_rate(yearly: Percent) -> F64 { F64(yearly) / 100.0 / days_per_year }
+
+// A daily cost as it's reported, in dollars. A day's interest is often less than a cent.
+pub type DailyDollars = Decimal(4)
+
+pub fn to_daily_dollars(cents: F64) -> DailyDollars {
+  DailyDollars.units((cents * 100.0).round().to_int() else panic("the inputs' limits bound a cost"))
+}

@@ -1,0 +1,45 @@
+// Chooses an account's target, and prices it and the floor as they'll be reported.
+import ./accounts { Account }
+import ./model { Flows, Model }
+import ./money { Balance, DailyDollars, Percent, to_daily_dollars }
+import ./search
+
+// A balance and its expected daily cost, rounded for the report.
+pub data Quote { balance: Balance, fees: DailyDollars, idle: DailyDollars }
+
+// The total is made from the rounded parts, so that the report's columns add up.
+pub fn Quote.total(self) -> DailyDollars { @fees + @idle }
+
+pub type Tuning {
+  pub readonly name: Text,
+  pub readonly days: Size,
+  pub readonly floor: Quote,
+  pub readonly target: Quote,
+}
+  claim @target.balance >= @floor.balance
+  claim @target.fees + @target.idle <= @floor.fees + @floor.idle
+
+fn quote(model: Model, balance: Balance) -> Quote {
+  claim result.balance == balance
+
+  cost = model.cost_at(balance)
+  Quote { balance, fees: to_daily_dollars(cost.fees), idle: to_daily_dollars(cost.idle) }
+}
+
+pub fn tune(account: Account, flows: Flows, rate: Percent) -> Tuning {
+  spec given = Model { flows, overdraft: account.overdraft, rate }
+  claim result.name == account.name
+  claim result.target.balance >= account.floor_cents
+
+  // Both costs are the model's own, so neither is adjusted to make the target look better.
+  claim result.floor == quote(given, account.floor_cents)
+  claim result.target == quote(given, result.target.balance)
+
+  model = Model { flows, overdraft: account.overdraft, rate }
+  floor = quote(model, account.floor_cents)
+  cheapest = quote(model, search.cheapest_target(model, account.floor_cents))
+
+  // These are compared after rounding, which can undo a tiny saving.
+  target = if cheapest.total() < floor.total() { cheapest } else { floor }
+  Tuning { name: account.name, days: flows.size, floor, target }
+}
