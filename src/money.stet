@@ -27,3 +27,7 @@ pub type DailyDollars = Decimal(4)
 pub fn to_daily_dollars(cents: F64) -> DailyDollars {
   DailyDollars.units((cents * 100.0).round().to_int() else panic("the inputs' limits bound a cost"))
 }
+
+type Dollars = Decimal(2)
+
+pub fn dollars_text(cents: Balance) -> Text { Dollars.units(cents).text().with_commas() }
