@@ -18,7 +18,7 @@ pub data Account { name: Name, floor_cents: Cents = 0, overdraft: Schedule }
 
 Account is Json
 
-pub type Invalid { reason: Text }
+pub data Invalid { reason: Text }
 
 fn is_rising(tiers: [Tier]) -> Bool {
   every i in 1..tiers.size { tiers[i - 1].over_cents < tiers[i].over_cents }
