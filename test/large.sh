@@ -1,0 +1,38 @@
+#!/bin/sh
+# Runs the built program, $PROGRAM, on many accounts and on a very long history.
+set -eu
+
+# Writes accounts.json, and a history for each of $1 accounts with 336 days in each of $2 years.
+# The flows are mostly within $5,000, with a payroll of about $90,000 on the 14th and the 28th.
+make_input() {
+  rm -rf flows
+  mkdir flows
+  awk -v accounts="$1" -v years="$2" 'BEGIN {
+    tiers = "[{\"fee_cents\":3500},{\"over_cents\":1000000,\"fee_cents\":15000}]"
+    for (a = 0; a < accounts; a++) {
+      printf "%s{\"name\":\"a%d\",\"floor_cents\":%d,", a ? "," : "[", a, a * 100001
+      printf "\"overdraft\":{\"interest_percent\":18,\"tiers\":%s}}", tiers
+      file = "flows/a" a ".csv"
+      for (y = 0; y < years; y++) for (m = 1; m <= 12; m++) for (d = 1; d <= 28; d++) {
+        flow = (rand() - 0.5) * 1000000 - (d % 14 ? 0 : 9000000)
+        printf "%04d-%02d-%02d,%d\n", y, m, d, flow > file
+      }
+      close(file)
+    }
+    print "]"
+  }' > accounts.json
+}
+
+# Checks that there are $1 rows, each with $2 days, and that each keeps to the rules.
+check_report() {
+  "$PROGRAM" accounts.json flows --rate 4.5 > out
+  tr -d ',.' < out | awk -v accounts="$1" -v days="$2" '
+    NR > 1 && !($2 == days && $4 >= (NR - 2) * 100001 && $7 <= $8) { print "bad row: " $0; bad = 1 }
+    END { exit bad || NR != accounts + 1 }'
+}
+
+make_input 200 10
+check_report 200 3360
+
+make_input 1 1000
+check_report 1 336000
