@@ -39,6 +39,10 @@ fn Run.leave_out(edit self, message: Str) {
 }
 
 fn Run.read_history(edit self, file: Path) -> History {
+  // Each line that's skipped has a message of its own.
+  claim Log.line.calls.size == History.add_line.calls.count(call => call.result is none)
+  claim if History.add_line failed _ { not @is_complete }
+
   var read_so_far = History.new(), line_number = 0
   io.reader(file).each_line(line => {
     line_number += 1
