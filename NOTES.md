@@ -17,3 +17,15 @@
 5. A history line that isn't a date and a signed amount of cents is reported and skipped, and
    changes no target.
 6. A mistake in the accounts file, such as a misspelled floor, is refused and never ignored.
+
+## Other rules
+- Blank lines and a `date,cents` header are passed over without a report.
+- A history's lines may be in any order. Spaces around a cell are allowed, and quotes aren't.
+- A flow, a day's total, a floor, a fee or a tier's depth is at most 10^15 cents, so that floats can
+  tell every cent apart. A history line that passes that limit is reported and skipped.
+- A rate is from 0 to 10,000%, with up to six decimal places. At a negative one no target is best.
+- At a rate of 0, the target is about where fees vanish, which is under twice the largest outflow.
+- If the saving over the floor doesn't show in the report's four places, the target is the floor.
+- Floors can't be negative. Names can't be blank, repeated or have a slash.
+- Accounts are reported in the order that they're listed.
+- A history file that's a link out of its folder isn't read, and its account gets no target.
