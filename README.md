@@ -51,14 +51,13 @@ from the floor, and finds the bottom of each dip by Newton's method, on whole ce
 
 Proved, for every input:
 - The target chosen for an account is a whole number of cents, and is never below its floor.
-- Its cost, rounded as in the report, is never greater than the floor's, and both are what the model
-  gives for those balances. The two are compared on every run, and the floor is kept unless the
-  target is cheaper.
+- Its cost, rounded as in the report, is never greater than the floor's, and the two are priced in
+  the same way. They're compared on every run, and the floor is kept unless the target is cheaper.
 - A history line that's refused changes nothing in the history, and has a message of its own. An
   entry that's accepted is added to its own day and no other.
 
 Only tested:
-- That the model's costs and slopes are right, against numerical integration and differences.
+- That the costs and slopes are right, against worked cases, numerical integration and differences.
 - That the target is the cheapest, against trying every cent on small accounts, and against sampled
   balances on large ones.
 - Which history lines are refused and how the rest are read, reading the accounts file, printing
