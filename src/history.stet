@@ -25,7 +25,8 @@ pub fn parse_entry(line: [u8]) -> Entry {
 
 // Whether a line is blank or is the header, and so isn't meant to hold a flow.
 pub fn is_filler(line: [u8]) -> Bool {
-  line.trim().is_empty() or line.trim().equals_no_case_ascii("date,cents")
+  (first, some(second)) = line.cut(',') else return line.trim().is_empty()
+  first.trim().equals_no_case_ascii("date") and second.trim().equals_no_case_ascii("cents")
 }
 
 pub fn History.new() -> History { History { by_date: Map() } }

@@ -16,6 +16,17 @@ test "blank lines and the header hold no flow" {
   expect flows_of(["date,cents", "", " \t", "Date,Cents"]).is_empty()
 }
 
+test "the header's cells may have spaces around them, like any others" {
+  expect flows_of(["date, cents", " Date\t,Cents "]).is_empty()
+}
+
+test "a line that's only like the header is refused" {
+  expect flows_of([each("date", "date cents")]) fails Problem.no_comma
+  expect flows_of([
+    each(",", "date,5", "date,dollars", "day,cents", "date,cents,note"),
+  ]) fails Problem.bad_date
+}
+
 test "lines with the same date are one day" {
   expect flows_of(["2026-03-02,-500", "2026-03-01,9", "2026-03-02,200"]) == [-300, 9]
 }
