@@ -14,8 +14,27 @@ pub data Entry { date: Date, flow: Flow }
 
 pub type History { pub readonly by_date: Map<Date, Flow> }
 
+// The entry that a line spells, if it's a real date, a comma and a signed whole number of cents.
+spec fn spelled_entry(line: [u8]) -> Entry? {
+  comma = try line.find(',')
+  date = try time.parsed_date(line[..comma].trim())
+  cents = try parsed_int(line[comma + 1..].trim())
+  if -money.max_cents <= cents <= money.max_cents { Entry { date, flow: cents } } else { none }
+}
+
+spec fn is_blank(line: [u8]) -> Bool { line.trim().size == 0 }
+
+spec fn is_header(line: [u8]) -> Bool {
+  line.find(',') is some(comma)
+    and line[..comma].trim().equals_no_case_ascii("date")
+    and line[comma + 1..].trim().equals_no_case_ascii("cents")
+}
+
 // Takes bytes, so that a line that isn't UTF-8 is just one more bad line.
 pub fn parse_entry(line: [u8]) -> Entry {
+  claim succeeds == (spelled_entry(line) is not none)
+  claim if succeeds { spelled_entry(line) == result }
+
   (date_cell, some(amount_cell)) = line.cut(',') else fail Problem.no_comma
   date = Date.parse(date_cell.trim()) else fail Problem.bad_date
   amount = amount_cell.trim().to_int() else fail Problem.bad_amount
@@ -25,20 +44,45 @@ pub fn parse_entry(line: [u8]) -> Entry {
 
 // Whether a line is blank or is the header, and so isn't meant to hold a flow.
 pub fn is_filler(line: [u8]) -> Bool {
+  claim result == (is_blank(line) or is_header(line))
+
+  // Nothing that could be a date or an amount is passed over in silence.
+  claim if result {
+    every byte in line { not byte.is_digit() }
+  }
+
   (first, some(second)) = line.cut(',') else return line.trim().is_empty()
   first.trim().equals_no_case_ascii("date") and second.trim().equals_no_case_ascii("cents")
 }
 
-pub fn History.new() -> History { History { by_date: Map() } }
+pub fn History.new() -> History {
+  claim result.by_date.is_empty()
+
+  History { by_date: Map() }
+}
+
+// A day's net flow once `entry` has been added to it.
+spec fn History.total_with(self, entry: Entry) -> Int {
+  (@by_date.get(entry.date) else 0) + entry.flow
+}
+
+spec fn History.has_room_for(self, entry: Entry) -> Bool {
+  -money.max_cents <= @total_with(entry) <= money.max_cents
+}
+
+// Whether `after` is `before` with the entry added to its own day, and to no other.
+spec fn is_added(before: History, entry: Entry, after: History) -> Bool {
+  after.by_date.get(entry.date) is some(flow)
+    and flow == before.total_with(entry)
+    and every other: Date {
+      if other != entry.date { after.by_date.get(other) == before.by_date.get(other) }
+    }
+}
 
 // Adds an entry to its day's net flow.
 pub fn History.add(edit self, entry: Entry) {
-  spec total = (old @by_date.get(entry.date) else 0) + entry.flow
-  claim succeeds == (-money.max_cents <= total <= money.max_cents)
-  claim if succeeds { @by_date.get(entry.date) is some(flow) and flow == total }
-  claim every other: Date {
-    if other != entry.date { @by_date.get(other) == (old @by_date).get(other) }
-  }
+  claim succeeds == (old self).has_room_for(entry)
+  claim if succeeds { is_added(old self, entry, self) }
 
   so_far = @by_date.get(entry.date) else 0
   @by_date[entry.date] = Flow.of(so_far + entry.flow) else fail Problem.day_too_large
@@ -48,9 +92,30 @@ pub fn History.add_line(edit self, line: [u8]) {
   // A skipped line changes nothing.
   claim if fails { identical(self, old self) }
 
+  // A line that spells an entry is added, unless its day is full. Of the other lines, only a blank
+  // one or the header isn't refused, and neither changes anything.
+  claim match spelled_entry(line) {
+    some(entry) => if (old self).has_room_for(entry) {
+      succeeds and is_added(old self, entry, self)
+    } else {
+      fails
+    }
+    none => succeeds == (is_blank(line) or is_header(line)) and identical(self, old self)
+  }
+
   if not is_filler(line) { @add(parse_entry(line)) }
 }
 
 // Returns each day's net flow. They're sorted, so that the order of the lines can't affect how
 // a sum of floats rounds.
-pub fn History.flows(self) -> List<Flow> { @by_date.values().sorted() }
+pub fn History.flows(self) -> List<Flow> {
+  // Each day is given once, even if another day has the same flow.
+  claim result.size == @by_date.size
+  claim every flow: Flow {
+    result.count(given => given == flow) == @by_date.entry_list().count(day => day.value == flow)
+  }
+
+  claim result.is_sorted()
+
+  @by_date.values().sorted()
+}

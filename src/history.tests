@@ -31,6 +31,11 @@ test "lines with the same date are one day" {
   expect flows_of(["2026-03-02,-500", "2026-03-01,9", "2026-03-02,200"]) == [-300, 9]
 }
 
+test "days with the same flow each count, and so does one whose lines cancel" {
+  expect flows_of(["2026-03-02,-5", "2026-03-03,-5", "2026-03-04,8", "2026-03-04,-8"])
+    == [-5, -5, 0]
+}
+
 test "a line needs a comma" {
   expect flows_of([each("2026-03-02", "-500", "2026-03-02 -500")]) fails Problem.no_comma
 }
