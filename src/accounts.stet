@@ -25,6 +25,18 @@ fn is_rising(tiers: [Tier]) -> Bool {
 }
 
 pub fn parse(file: [u8]) -> List<Account> {
+  // The accounts are all of those in the file, as the strict reader gave them, and no two share a
+  // name, and so a history.
+  claim if succeeds {
+    json.decode_strict<List<Account>>(file) returns decoded and decoded == result
+  }
+
+  claim if succeeds {
+    every later in 0..result.size {
+      every earlier in 0..later { result[earlier].name != result[later].name }
+    }
+  }
+
   // Strict, because a misspelled floor would otherwise be read as no floor.
   accounts = json.decode_strict<List<Account>>(file) catch e { fail Invalid { reason: "{e}" } }
 

@@ -54,9 +54,29 @@ fn Run.read_history(edit self, file: Path) -> History {
   read_so_far
 }
 
+fn history_file(histories: Path, account: Account) -> Path { "{histories}/{account.name}.csv" }
+
 // An account with no usable history gets no target, since any figure would be a guess.
 fn Run.tune(edit self, account: Account, histories: Path, rate: Percent) {
-  file: Path = "{histories}/{account.name}.csv"
+  // The account is tuned by its own floor, fees and history, and only if that was read to the end.
+  claim before Run.read_history(_, file) { file == history_file(histories, account) }
+  claim before tuning.tune(tuned, flows, given_rate) {
+    tuned == account
+      and given_rate == rate
+      and last Run.read_history returned days
+      and flows == days.flows()
+  }
+
+  // It either gets the row that it was tuned to, or is left out with a message.
+  claim if tuning.tune called {
+    last tuning.tune returned row and @tunings == old @tunings + [row]
+  } else {
+    @tunings == old @tunings and not @is_complete and Log.line called
+  }
+
+  claim if @is_complete { old @is_complete and History.add_line never failed }
+
+  file = history_file(histories, account)
   days = @read_history(file) catch e {
     return @leave_out("no target for {account.name}: {e.unquoted()}")
   }
@@ -66,7 +86,39 @@ fn Run.tune(edit self, account: Account, histories: Path, rate: Percent) {
   @tunings.push(tuning.tune(account, flows, rate))
 }
 
+spec fn is_row_for(row: Tuning, account: Account) -> Bool {
+  row.name == account.name
+    and row.floor.balance == account.floor_cents
+    and row.target.balance >= account.floor_cents
+}
+
+spec fn has_row_for_each(rows: [Tuning], listed: [Account]) -> Bool {
+  rows.size == listed.size and every i in 0..rows.size { is_row_for(rows[i], listed[i]) }
+}
+
 fn main() -> u8 {
+  // Every row keeps to the floor that the accounts file gives for its name.
+  claim before report.render(rows) {
+    last accounts.parse returned parsed and every row in rows {
+      any account in parsed { is_row_for(row, account) }
+    }
+  }
+
+  claim before tuning.tune(_, _, rate) {
+    last cli.read<Options>(_, _, _, _, _) returned given and rate == given.rate
+  }
+
+  // A refused accounts file gives no report at all.
+  claim if accounts.parse failed _ { result == exit_bad_input and report.render never called }
+
+  // If it exits with 0, no line was skipped, and the report has every account, in order.
+  claim if result == 0 { History.add_line never failed }
+  claim if result == 0 {
+    after accounts.parse(_) returned parsed {
+      last report.render(rows) returned _ and has_row_for_each(rows, parsed)
+    }
+  }
+
   options = cli.read<Options>("tuner") catch e { return cli.report(e) }
   listed = accounts.parse(io.read(options.accounts.path())) catch e {
     complain(match e {
@@ -78,7 +130,11 @@ fn main() -> u8 {
   }
 
   var run = Run {}
-  for account in listed { run.tune(account, options.histories.path(), options.rate) }
+  for at, account in listed {
+    invariant if run.is_complete { has_row_for_each(run.tunings, listed[..at]) }
+
+    run.tune(account, options.histories.path(), options.rate)
+  }
 
   io.with_stdout(print => print(report.render(run.tunings))) catch e {
     complain("the report is incomplete: {e.unquoted()}")
