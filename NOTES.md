@@ -24,7 +24,8 @@
 - A flow, a day's total, a floor, a fee or a tier's depth is at most 10^15 cents, so that floats can
   tell every cent apart. A history line that passes that limit is reported and skipped.
 - A rate is from 0 to 10,000%, with up to six decimal places. At a negative one no target is best.
-- At a rate of 0, the target is about where fees vanish, which is under twice the largest outflow.
+- A target above the floor is at most twice the largest outflow. At a rate of 0, it's about where
+  fees vanish.
 - If the saving over the floor doesn't show in the report's four places, the target is the floor.
 - Floors can't be negative. Names can't be blank, repeated or have a slash.
 - Accounts are reported in the order that they're listed.

@@ -95,6 +95,9 @@ pub fn Model.point_at(self, target: Balance) -> Point {
 
 // Returns a balance from which no fees are expected. Twice an outflow is ten deviations above it.
 pub fn Model.safe_balance(self) -> Balance {
+  claim every flow in @flows { result >= -2 * flow }
+  claim result == 0 or any flow in @flows { result == -2 * flow }
+
   var largest_outflow: Cents = 0
   for flow in @flows { largest_outflow = max(largest_outflow, -flow) }
   2 * largest_outflow

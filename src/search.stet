@@ -61,12 +61,18 @@ fn bottom_of_dip(model: Model, falling: Point, rising: Point) -> Point {
 
 pub fn cheapest_target(model: Model, floor: Balance) -> Balance {
   claim result >= floor
+  claim terminates
+
+  // Cash is never held above both the floor and twice the largest outflow.
+  claim result == floor or any flow in model.flows { result <= -2 * flow }
 
   ceiling = model.safe_balance()
   var here = model.point_at(floor), best = here
 
   // Once the idle cost alone is as much as the best total, no higher target can be cheaper.
   while here.target < ceiling and here.cost.idle < best.cost.total() {
+    invariant best.target <= here.target <= max(floor, ceiling)
+
     stride = max(here.target / stride_divisor, 1)
     next = model.point_at(min(here.target + stride, ceiling))
     is_dip = here.slope < 0.0 and next.slope >= 0.0

@@ -44,6 +44,10 @@ test "if cash earns nothing elsewhere, the target leaves no fees" {
   expect model.cost_at(target).total() == 0.0 and target <= 200_000
 }
 
+test "covering an outflow of a cent takes exactly twice it" {
+  expect cheapest_target(flat_fee_model([-1], 3500, 0), 0) == 2
+}
+
 test "if nothing costs anything, the target is the floor" {
   expect cheapest_target(flat_fee_model([-100_000], 0, 0), 7) == 7
 }

@@ -28,12 +28,18 @@ fn quote(model: Model, balance: Balance) -> Quote {
 
 pub fn tune(account: Account, flows: Flows, rate: Percent) -> Tuning {
   spec given = Model { flows, overdraft: account.overdraft, rate }
-  claim result.name == account.name
+  claim result.name == account.name and result.days == flows.size
   claim result.target.balance >= account.floor_cents
 
   // Both costs are the model's own, so neither is adjusted to make the target look better.
   claim result.floor == quote(given, account.floor_cents)
   claim result.target == quote(given, result.target.balance)
+
+  // What the search found is kept if it saves anything that shows, and otherwise the floor is.
+  spec found = quote(given, search.cheapest_target(given, account.floor_cents))
+  claim result.target == found or result.target == result.floor
+  claim result.target.total() <= found.total()
+  claim result.target == result.floor or result.target.total() < result.floor.total()
 
   model = Model { flows, overdraft: account.overdraft, rate }
   floor = quote(model, account.floor_cents)
