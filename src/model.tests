@@ -74,6 +74,23 @@ test "the expected fees are the average of what the bank would charge" {
   expect fees_at(flows, overdraft, target).is_near(plain_fees(flows, overdraft, target), 0.1)
 }
 
+test "a tier that's rarely where a day ends is priced to ten digits" {
+  // The tier is very thin, or nearly every day goes past it. The expected fees come from the normal
+  // distribution's series, summed in 90-digit decimals.
+  (outflow, width, target, fees) = each(
+    (1_000_000_000_000_000, 1, 800_000_000_000_000, 5.399096651319e-01),
+    (1_000_000_000_000_000, 11, 1_250_000_000_000_000, 1.928113054292e00),
+    (1_000_000, 99, 700_000, 4.394051146580e09),
+    (1_000_000, 101, 700_000, 4.482954380549e09),
+    (1_000_000, 100_000, 150_000, 3.189943719429e01),
+  )
+  tiers: accounts.Tiers = [
+    Tier { fee_cents: money.max_cents },
+    Tier { over_cents: width, fee_cents: 0 },
+  ]
+  expect fees_at([-outflow], Schedule { tiers }, target).is_near(fees, 1e-10 * fees)
+}
+
 test "a point's slopes are those of the cost curve" {
   model = Model { flows: [-100_000, -30_000, 0, 45_000], overdraft: tiered, rate: 5 }
   target = each(11, 10_000, 29_000, 80_000, 100_000, 125_000, 300_000)

@@ -58,6 +58,16 @@ test "the search doesn't creep where the two rates cancel" {
   expect model.cost_at(cheapest_target(model, 3)).total().is_near(model.cost_at(3).total(), 1e-9)
 }
 
+test "rounding doesn't make false dips in the cost of a thin tier" {
+  tiers: accounts.Tiers = [
+    Tier { fee_cents: 387_408_502_049 },
+    Tier { over_cents: 11, fee_cents: 12 },
+  ]
+  model = Model { flows: [-797_646_633_803_888], overdraft: Schedule { tiers }, rate: 0.000001 }
+  cost = model.cost_at(cheapest_target(model, 995_200_006_394_402)).total()
+  expect cost <= model.cost_at(995_200_006_565_132).total()
+}
+
 // The amounts are small enough to try every cent, and the fees and rates are of a size to compete.
 fn small_model(seed: u64) -> Model {
   var rng = random.new(seed), tiers = List<Tier>(), over_cents = rng.below(2) * rng.below(100)
