@@ -8,12 +8,15 @@
   counted. That overstates how often fees come if quiet days are left out, but a mistyped year or a
   gap in the records can't make an account look safe.
 - **Are two lines with one date parts of that day, or a mistake?** They're added up.
+- **How near to the least cost does a target have to be?** The spec gives no figure. The one in
+  rule 4 is a judgment: it's ten cents for each $1,000 of cost.
 
 ## Rules that must always hold
 1. No target is below its account's mandated floor.
 2. A target is a whole number of cents, and rounding never takes it below the floor.
 3. The cost reported at the target is never greater than the cost reported at the floor.
-4. No other target would be noticeably cheaper, even where the cost curve has several dips.
+4. No other target would be noticeably cheaper, even where the cost curve has several dips. That
+   means by more than 0.01% of the cost, plus $0.0002 a day for the report's rounding.
 5. A history line that isn't a date and a signed amount of cents is reported and skipped, and
    changes no target.
 6. A mistake in the accounts file, such as a misspelled floor, is refused and never ignored.

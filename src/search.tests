@@ -1,5 +1,6 @@
 import random
 import ./accounts { Schedule, Tier }
+import ./bounds { balance_under, noticeable }
 import ./model { Flows }
 import ./money { Flow, Percent }
 
@@ -95,4 +96,35 @@ test "no balance is cheaper than the target, at any scale" (
 ) {
   cost = model.cost_at(cheapest_target(model, floor)).total()
   expect cost <= model.cost_at(max(other, floor)).total() * (1.0 + 1e-12)
+}
+
+test "the bounds find a cheaper cent just when trying every cent does" (seed: u64, floor: u8) {
+  model = small_model(seed)
+  least = least_cost(model, Int(floor), 5000)
+  expect balance_under(model, Int(floor), least + 1e-6) is not none
+  expect balance_under(model, Int(floor), least - 1e-6) is none
+}
+
+// Returns a balance that costs less than the search's target by more than this share, if any does.
+fn missed_balance(model: Model, floor: Balance, share: F64) -> Balance? {
+  cost = model.cost_at(cheapest_target(model, floor)).total()
+  balance_under(model, floor, cost * (1.0 - share))
+}
+
+test "no cent is noticeably cheaper than the target, at any scale" (seed: u64, floor: u8) {
+  // The same curve, stretched until its amounts are up to a trillion dollars.
+  small = small_model(seed)
+  scale = 10.pow(random.new(seed).between(1, 11))
+  tiers = small.overdraft.tiers.map(tier => Tier {
+    over_cents: tier.over_cents * scale,
+    fee_cents: tier.fee_cents * scale,
+  })
+
+  model = Model {
+    flows: small.flows.map(flow => Flow(flow * scale)),
+    overdraft: Schedule { ..small.overdraft, tiers },
+    rate: small.rate,
+  }
+
+  expect missed_balance(model, Int(floor) * scale, noticeable) is none
 }

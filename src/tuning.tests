@@ -15,6 +15,11 @@ test "the target and the floor are both priced" {
   expect tuning.target == Quote { balance: 136_190, fees: 0.0026, idle: 0.1362 }
 }
 
+test "a cost is rounded to the nearest hundredth of a cent" (units: u32) {
+  expect to_daily_dollars((F64(units) + 0.49) / 100.0) == DailyDollars.units(Int(units))
+  expect to_daily_dollars((F64(units) + 0.51) / 100.0) == DailyDollars.units(Int(units) + 1)
+}
+
 test "a saving too small to report leaves the target at the floor" {
   account = account_with(0, 0, interest_percent: 20)
   expect search.cheapest_target(Model { flows: [-5], overdraft: account.overdraft, rate: 5 }, 0) > 0
