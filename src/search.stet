@@ -59,6 +59,31 @@ fn bottom_of_dip(model: Model, falling: Point, rising: Point) -> Point {
   cheaper(low, high)
 }
 
+// Whether the slope may cross zero and come back between two points, although it has one sign at
+// both. It has to be heading for zero fast enough to get there, and then be moving away again.
+fn may_hide_dip(here: Point, next: Point) -> Bool {
+  projected_slope = here.slope + here.curvature * F64(next.target - here.target)
+  here.slope * next.slope > 0.0
+    and here.slope * projected_slope < 0.0
+    and next.slope * next.curvature > 0.0
+}
+
+// Returns the walk's next point. A shallow dip can be narrower than a stride, so the stride is
+// halved for as long as it might clear one.
+fn step_up(model: Model, here: Point, ceiling: Balance) -> Point {
+  require here.target < ceiling
+
+  claim here.target < result.target <= ceiling
+
+  stride = max(here.target / stride_divisor, 1)
+  var next = model.point_at(min(here.target + stride, ceiling))
+  while next.target - here.target >= 2 and may_hide_dip(here, next) {
+    next = model.point_at((here.target + next.target) / 2)
+  }
+
+  next
+}
+
 pub fn cheapest_target(model: Model, floor: Balance) -> Balance {
   claim result >= floor
   claim terminates
@@ -73,8 +98,7 @@ pub fn cheapest_target(model: Model, floor: Balance) -> Balance {
   while here.target < ceiling and here.cost.idle < best.cost.total() {
     invariant best.target <= here.target <= max(floor, ceiling)
 
-    stride = max(here.target / stride_divisor, 1)
-    next = model.point_at(min(here.target + stride, ceiling))
+    next = step_up(model, here, ceiling)
     is_dip = here.slope < 0.0 and next.slope >= 0.0
     best = cheaper(best, if is_dip { bottom_of_dip(model, here, next) } else { next })
     here = next

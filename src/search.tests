@@ -128,3 +128,17 @@ test "no cent is noticeably cheaper than the target, at any scale" (seed: u64, f
 
   expect missed_balance(model, Int(floor) * scale, noticeable) is none
 }
+
+test "a dip that's narrower than a stride is found" {
+  // At 5.085% the curve only falls from $993,000 to $1,007,000, so from some of these floors a full
+  // stride would clear the whole dip.
+  model = flat_fee_model([-100_000_000], 3500, each(5.06, 5.075, 5.085, 5.09))
+  expect missed_balance(model, 100_000 * each(985..1000), 1e-7) is none
+}
+
+test "a narrow dip is found where missing it would cost 0.026%" {
+  tiers: accounts.Tiers = [Tier { fee_cents: 3500 }, Tier { over_cents: 100_000, fee_cents: 0 }]
+  flows: Flows = List.filled(21_438, Flow(-20_000_000)) + [-10_000_000]
+  model = Model { flows, overdraft: Schedule { tiers }, rate: 0.000027 }
+  expect cheapest_target(model, 10_352_000) == 10_492_918
+}
