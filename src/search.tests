@@ -142,3 +142,63 @@ test "a narrow dip is found where missing it would cost 0.026%" {
   model = Model { flows, overdraft: Schedule { tiers }, rate: 0.000027 }
   expect cheapest_target(model, 10_352_000) == 10_492_918
 }
+
+// A year of a small company's days. Weekends are quiet, and weekdays net within $3,000. Rent is
+// about $15,000 a month, payroll $60,000 a fortnight, and tax $200,000 a quarter.
+fn lifelike_year(seed: u64) -> Flows {
+  var rng = random.new(seed), flows = List<Flow>()
+  for day in 0..365 {
+    var flow = if day % 7 < 5 { rng.between(-300_000, 300_000) } else { 0 }
+    if day % 28 == 0 { flow -= 1_500_000 }
+    if day % 14 == 4 { flow -= rng.between(5_500_000, 6_500_000) }
+    if day % 91 == 15 { flow -= rng.between(18_000_000, 22_000_000) }
+    if day % 7 == 2 { flow += rng.between(0, 10_000_000) }
+    flows.push(flow)
+  }
+
+  flows
+}
+
+const bank_fees = Schedule {
+  tiers: [Tier { fee_cents: 3500 }, Tier { over_cents: 1_000_000, fee_cents: 15_000 }],
+  interest_percent: 18,
+}
+
+fn target_for_first_year(rate: Percent) -> Balance {
+  cheapest_target(Model { flows: lifelike_year(1), overdraft: bank_fees, rate }, 0)
+}
+
+// Each pair of rates is on the two sides of a tie, where the dips differ by under 0.001 cents a
+// day. The targets were found by a separate program that uses no slopes.
+test target_for_first_year {
+  0.534561 => 21_991_742  // It covers tax.
+  0.534562 => 7_773_643   // It covers payroll.
+  8.897560 => 6_364_653
+  8.897561 => 963_630  // It covers ordinary days, and keeps rent out of the deeper tier.
+}
+
+// Returns the rate at which two balances cost the same.
+fn tying_rate(model: Model, low: Balance, high: Balance) -> Percent {
+  saved = model.cost_at(low).fees - model.cost_at(high).fees
+  millionths = (saved / F64(high - low) * 36_500e6).round().to_int() else panic("the two differ")
+  Percent.units(millionths)
+}
+
+test "in other such years, the cheaper of two dips that nearly tie is chosen" {
+  var model = Model { flows: lifelike_year(each(2, 3, 4, 5)), overdraft: bank_fees, rate: 50 }
+  between_dips = each(4_000_000, 12_000_000)
+
+  // The rate closes in on the one at which the target jumps over `between_dips`.
+  var low: Balance = 0, high: Balance = 30_000_000
+  while not (-0.00001 < model.rate - tying_rate(model, low, high) < 0.00001) {
+    model.rate = tying_rate(model, low, high)
+    target = cheapest_target(model, 0)
+    if target < between_dips { low = target } else { high = target }
+  }
+
+  // A step of 0.001% in the rate makes the wrong dip dearer by several times what's allowed here.
+  below = Model { ..model, rate: model.rate - 0.001 }
+  above = Model { ..model, rate: model.rate + 0.001 }
+  expect cheapest_target(above, 0) < between_dips <= cheapest_target(below, 0)
+  expect missed_balance(below, 0, 1e-5) is none and missed_balance(above, 0, 1e-5) is none
+}
