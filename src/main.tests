@@ -1,5 +1,6 @@
 // These tests run the real main on a simulated machine.
 import server/scenarios { CommandResult, run_command, start_command, write_file }
+import ./accounts { Schedule, Tier }
 
 const accounts_file =
   `[{"name":"ops","floor_cents":10000,"overdraft":{"tiers":[{"fee_cents":3500}]}},`
@@ -15,6 +16,9 @@ const full_report = """
 
   """
 
+const example_accounts: [u8] = embed "../example/accounts.json"
+const example_flows = embed "../example/flows/"
+
 fn with_tool(scene: fn()) {
   files: [(Str, [u8])] = [
     ("accounts.json", accounts_file),
@@ -27,6 +31,22 @@ fn with_tool(scene: fn()) {
 test "it reports each target, its cost and the cost at the floor" with scenarios {
   with_tool(() => {
     expect run_command(command) == CommandResult { stdout: full_report }
+  })
+}
+
+test "accounts with different flows and fees are each tuned by their own" with scenarios {
+  // This is the example in README.md. Its figures were checked by a separate program.
+  stdout = """
+    account   days    floor $   target $  fees $/day  idle $/day  cost $/day  at floor $/day
+    payables    10   5,000.00  26,112.30      0.1230      3.2193      3.3423         35.5145
+    payroll     10       0.00     814.28      3.5022      0.1004      3.6026         14.0000
+    escrow      10  25,000.00  25,000.00      0.0000      3.0822      3.0822          3.0822
+
+    """
+  with_tool(() => {
+    write_file("accounts.json", example_accounts)
+    for (name, lines) in example_flows { write_file("flows/{name}", lines) }
+    expect run_command("accounts.json flows --rate 4.5") == CommandResult { stdout }
   })
 }
 
@@ -65,6 +85,81 @@ test "each bad line is reported by number, and changes no target" (
   with_tool(() => {
     write_file("flows/ops.csv", file)
     expect run_command(command) == CommandResult { exit_code, stdout: full_report, stderr }
+  })
+}
+
+// There are only a few dates, so that lines often share one.
+type Day = Int where 1 <= it <= 4
+type Line = entry(Day, i32) | bad(BadLine) | blank | header
+type Lines = List<Line> where it.size <= 12
+
+data Sample {
+  floor_cents: u16,
+  fee_cents: u16,
+  deep_fee_cents: u16,
+  interest_percent: u8,
+  lines: Lines,
+}
+
+type Samples = List<Sample> where it.size <= 4
+
+// Writes an account's history, and returns its days' net flows and the messages that are due.
+fn write_history(file: Str, lines: [Line]) -> (List<money.Flow>, Text) {
+  var contents = List<u8>(), totals: [Int?; 5] = [none; 5], messages = ""
+  for index, line in lines {
+    match line {
+      :entry(day, cents) => {
+        contents.extend("2026-03-0{day},{cents}")
+        totals[day] = (totals[day] else 0) + Int(cents)
+      }
+      :bad(bad) => {
+        contents.extend(bad.bytes)
+        messages += "tuner: {file}:{index + 1}: skipped: {bad.reason}\n"
+      }
+      :blank => {}
+      :header => contents.extend("date,cents")
+    }
+
+    contents.push('\n')
+  }
+
+  write_file(file, contents)
+  (totals.filter_map(total => total.map(cents => money.Flow(cents))).sorted(), messages)
+}
+
+test "each row is what its account would get alone, in the order listed" (
+  samples: Samples,
+  rate: u8,
+) with scenarios {
+  with_tool(() => {
+    var listed = List<Text>(), rows = List<Tuning>(), stderr = ""
+    for index, sample in samples {
+      name: accounts.Name = ["tax", "ops", "tax 2", "Zürich"][index]
+      listed.push(
+        "\{\"name\":\"{name}\",\"floor_cents\":{sample.floor_cents},\"overdraft\":\{"
+          + "\"interest_percent\":{sample.interest_percent},\"tiers\":[\{\"fee_cents\":{sample.fee_cents}},"
+          + "\{\"over_cents\":50,\"fee_cents\":{sample.deep_fee_cents}}]}}"
+      )
+      tiers: accounts.Tiers = [
+        Tier { fee_cents: sample.fee_cents },
+        Tier { over_cents: 50, fee_cents: sample.deep_fee_cents },
+      ]
+      overdraft = Schedule { tiers, interest_percent: Percent(sample.interest_percent) }
+      account = Account { name, floor_cents: sample.floor_cents, overdraft }
+
+      (days, messages) = write_history("flows/{name}.csv", sample.lines)
+      stderr += messages
+      if Flows.of(days) is some(flows) {
+        rows.push(tuning.tune(account, flows, Percent(rate)))
+      } else {
+        stderr += "tuner: no target for {name}: flows/{name}.csv has no valid flows\n"
+      }
+    }
+
+    write_file("accounts.json", "[{listed.join(",")}]")
+    exit_code = if stderr.is_empty() { 0 } else { 1 }
+    expect run_command("accounts.json flows --rate {rate}")
+      == CommandResult { exit_code, stdout: report.render(rows), stderr }
   })
 }
 
