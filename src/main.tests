@@ -1,4 +1,5 @@
 // These tests run the real main on a simulated machine.
+import file_details
 import server/scenarios { CommandResult, run_command, start_command, write_file }
 import ./accounts { Schedule, Tier }
 
@@ -12,6 +13,12 @@ const command = "accounts.json flows --rate 3.65"
 const full_report = """
   account  days    floor $   target $  fees $/day  idle $/day  cost $/day  at floor $/day
   ops         2     100.00   1,361.90      0.0026      0.1362      0.1388         17.5100
+  tax         2  50,000.01  50,000.01      0.0000      5.0000      5.0000          5.0000
+
+  """
+
+const tax_report = """
+  account  days    floor $   target $  fees $/day  idle $/day  cost $/day  at floor $/day
   tax         2  50,000.01  50,000.01      0.0000      5.0000      5.0000          5.0000
 
   """
@@ -164,11 +171,7 @@ test "each row is what its account would get alone, in the order listed" (
 }
 
 test "an account with no usable history is left out, and the others are tuned" with scenarios {
-  stdout = """
-    account  days    floor $   target $  fees $/day  idle $/day  cost $/day  at floor $/day
-    tax         2  50,000.01  50,000.01      0.0000      5.0000      5.0000          5.0000
-
-    """
+  stdout = tax_report
   with_tool(() => {
     write_file("flows/ops.csv", "date,cents\n")
     empty = "tuner: no target for ops: flows/ops.csv has no valid flows\n"
@@ -177,6 +180,38 @@ test "an account with no usable history is left out, and the others are tuned" w
     write_file("accounts.json", accounts_file.replace("ops", "new"))
     missing = "tuner: no target for new: flows/new.csv: no such file or folder\n"
     expect run_command(command) == CommandResult { exit_code: 1, stdout, stderr: missing }
+  })
+}
+
+fn replace_ops_with_link(target: Path) {
+  scenarios.remove_file("flows/ops.csv")
+  file_details.make_symlink(target, "flows/ops.csv")
+}
+
+test "a history that's a link out of its folder isn't read" with scenarios {
+  with_tool(() => {
+    write_file("private/ops.csv", two_days)
+    write_file("flows-old/ops.csv", two_days)
+    file_details.make_symlink("../private", "flows/door")
+    replace_ops_with_link(
+      each(
+        "../private/ops.csv",
+        "/here/private/ops.csv",
+        "../flows-old/ops.csv",
+        "door/ops.csv",
+        "../accounts.json",
+      )
+    )
+
+    stderr = "tuner: no target for ops: flows/ops.csv: access is denied\n"
+    expect run_command(command) == CommandResult { exit_code: 1, stdout: tax_report, stderr }
+  })
+}
+
+test "a history that's a link within its folder is read" with scenarios {
+  with_tool(() => {
+    replace_ops_with_link("tax.csv")
+    expect run_command(command) == CommandResult { stdout: full_report }
   })
 }
 

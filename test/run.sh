@@ -33,6 +33,20 @@ expect_exit 1 "$PROGRAM" accounts.json flows --rate 3.65
 diff expected out
 expect_text err 'flows/ops.csv:3: skipped'
 
+# A link is followed within the folder, but not out of it.
+mkdir linked
+head -n 2 flows/ops.csv > linked/copy.csv
+ln -s copy.csv linked/ops.csv
+expect_exit 0 "$PROGRAM" accounts.json linked --rate 3.65
+diff expected out
+
+for target in ../flows/ops.csv "$PWD/flows/ops.csv" ../accounts.json; do
+  ln -sf "$target" linked/ops.csv
+  expect_exit 1 "$PROGRAM" accounts.json linked --rate 3.65
+  expect_text err 'no target for ops: linked/ops.csv: access is denied'
+  [ "$(wc -l < out)" -eq 1 ] || { echo "a link to $target got a row: $(cat out)"; exit 1; }
+done
+
 expect_exit 2 "$PROGRAM" missing.json flows --rate 3.65
 expect_text err 'no such file or folder'
 
