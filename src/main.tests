@@ -183,6 +183,30 @@ test "an account with no usable history is left out, and the others are tuned" w
   })
 }
 
+test "a history that can't be read to its end gives no target" with scenarios {
+  // The blank line is long, so that the two days come in different reads.
+  history_in_pieces = "2026-03-02,-100000\n{" ".repeat(300_000)}\n2026-03-03,100000\n"
+  with_tool(() => {
+    write_file("flows/ops.csv", history_in_pieces)
+    var lost_ops = 0
+    for call in 0..40 {
+      scenarios.main_host().edit_disk(disk => { disk.failing_calls = [call] })
+      run = run_command(command)
+      if run.stdout.contains("ops") {
+        // The columns are narrower if it was the other history that failed.
+        expect run.stdout.lines()[1].words().list() == full_report.lines()[1].words().list()
+      } else if run.exit_code != 2 {
+        expect run.exit_code == 1 and run.stdout == tax_report
+        expect run.stderr.starts_with("tuner: no target for ops: flows/ops.csv: ")
+        lost_ops += 1
+      }
+    }
+
+    // More than the opening and the first read were made to fail.
+    expect lost_ops >= 4
+  })
+}
+
 fn replace_ops_with_link(target: Path) {
   scenarios.remove_file("flows/ops.csv")
   file_details.make_symlink(target, "flows/ops.csv")
