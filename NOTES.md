@@ -25,7 +25,8 @@
 - Blank lines and a `date,cents` header are passed over without a report.
 - A history's lines may be in any order. Spaces around a cell are allowed, and quotes aren't.
 - A flow, a day's total, a floor, a fee or a tier's depth is at most 10^15 cents, so that floats can
-  tell every cent apart. A history line that passes that limit is reported and skipped.
+  tell every cent apart. A history line that passes that limit, or would take its day's total so far
+  past it, is reported and skipped. Only then does the order of the lines matter.
 - A rate is from 0 to 10,000%, with up to six decimal places. At a negative one no target is best.
 - A target above the floor is at most twice the largest outflow. At a rate of 0, it's about where
   fees vanish.

@@ -50,17 +50,32 @@ from the floor, and finds the bottom of each dip by Newton's method, on whole ce
 ## What's proved, and what's only tested
 
 Proved, for every input:
-- The target chosen for an account is a whole number of cents, and is never below its floor.
+- The target chosen for an account is a whole number of cents, and is never below the floor that was
+  read for that account. If it's above the floor, it's at most twice the largest outflow.
 - Its cost, rounded as in the report, is never greater than the floor's, and the two are priced in
   the same way. They're compared on every run, and the floor is kept unless the target is cheaper.
-- A history line that's refused changes nothing in the history, and has a message of its own. An
-  entry that's accepted is added to its own day and no other.
+- The search always ends, and what it finds is the target whenever the saving shows in the report.
+- A history line that's a real date, a comma and signed whole cents is added to its own day and no
+  other, unless it or the day's total would pass 10^15 cents. A blank line or the header changes
+  nothing. Every other line is refused, changes nothing, and has a message of its own.
+- Each day of a history counts exactly once.
+- Each account is tuned by its own floor and fees, the history that was read for it, and the rate
+  that was given. No two accounts share a name, and a refused accounts file gives no report.
+- If a run that read the accounts exits with 0, no line was skipped, and the table was made from a
+  row for every account, in order.
+
+The proofs start at the decoded accounts and the lines of a history, and stop at the rows that are
+handed to the table. They say nothing of what a cost comes to, or of a run that panics.
 
 Only tested:
-- That the costs and slopes are right, against worked cases, numerical integration and differences.
-- That the target is the cheapest, against trying every cent on small accounts, and against sampled
-  balances on large ones.
-- Which history lines are refused and how the rest are read, reading the accounts file, printing
-  the table, and the exit codes.
+- That the costs and slopes are right, against worked cases, numerical integration and differences,
+  and that costs are rounded to the nearest $0.0001.
+- That no other balance is cheaper than the target by over 0.01%, before rounding. Small accounts
+  are checked by trying every cent, and large ones by bounds that cover every cent. The tests
+  include lifelike years at the rates where two dips tie, and dips too narrow for the walk's stride.
+- Which mistakes in the accounts file or the command line are refused, and how the rest is read.
+- Finding each account's history file and splitting it into lines. That a file which fails partway,
+  or is a link out of its folder, gives no target. It's the runtime that refuses such a link.
+- Printing the table, the wording of messages, and the other exit codes.
 
 Overflow is checked at run time. 200 accounts with ten years of history each take a few seconds.
