@@ -1,5 +1,6 @@
 // These tests run the real main on a simulated machine.
 import file_details
+import json
 import server/scenarios { CommandResult, run_command, start_command, write_file }
 import ./accounts { Schedule, Tier }
 
@@ -139,20 +140,16 @@ test "each row is what its account would get alone, in the order listed" (
   rate: u8,
 ) with scenarios {
   with_tool(() => {
-    var listed = List<Text>(), rows = List<Tuning>(), stderr = ""
+    var listed = List<Account>(), rows = List<Tuning>(), stderr = ""
     for index, sample in samples {
       name: accounts.Name = ["tax", "ops", "tax 2", "Zürich"][index]
-      listed.push(
-        "\{\"name\":\"{name}\",\"floor_cents\":{sample.floor_cents},\"overdraft\":\{"
-          + "\"interest_percent\":{sample.interest_percent},\"tiers\":[\{\"fee_cents\":{sample.fee_cents}},"
-          + "\{\"over_cents\":50,\"fee_cents\":{sample.deep_fee_cents}}]}}"
-      )
       tiers: accounts.Tiers = [
         Tier { fee_cents: sample.fee_cents },
         Tier { over_cents: 50, fee_cents: sample.deep_fee_cents },
       ]
       overdraft = Schedule { tiers, interest_percent: Percent(sample.interest_percent) }
       account = Account { name, floor_cents: sample.floor_cents, overdraft }
+      listed.push(account)
 
       (days, messages) = write_history("flows/{name}.csv", sample.lines)
       stderr += messages
@@ -163,7 +160,7 @@ test "each row is what its account would get alone, in the order listed" (
       }
     }
 
-    write_file("accounts.json", "[{listed.join(",")}]")
+    write_file("accounts.json", json.encode(listed))
     exit_code = if stderr.is_empty() { 0 } else { 1 }
     expect run_command("accounts.json flows --rate {rate}")
       == CommandResult { exit_code, stdout: report.render(rows), stderr }
