@@ -58,7 +58,7 @@ Proved, for every input:
 - A history line that's a real date, a comma and signed whole cents is added to its own day and no
   other, unless it or the day's total would pass 10^15 cents. A blank line or the header changes
   nothing. Every other line is refused, changes nothing, and has a message of its own.
-- Each day of a history counts exactly once.
+- Each day of a history is handed to the pricing exactly once.
 - Each account is tuned by its own floor and fees, the history that was read for it, and the rate
   that was given. No two accounts share a name, and a refused accounts file gives no report.
 - If a run that read the accounts exits with 0, no line was skipped, and the table was made from a
@@ -74,8 +74,8 @@ Only tested:
   are checked by trying every cent, and large ones by bounds that cover every cent. The tests
   include lifelike years at the rates where two dips tie, and dips too narrow for the walk's stride.
 - Which mistakes in the accounts file or the command line are refused, and how the rest is read.
-- Finding each account's history file and splitting it into lines. That a file which fails partway,
-  or is a link out of its folder, gives no target. It's the runtime that refuses such a link.
+- Finding each account's history file, and passing on each of its lines. That a file which fails
+  partway, or is a link out of its folder, gives no target. It's the runtime that refuses the link.
 - Printing the table, the wording of messages, and the other exit codes.
 
 Overflow is checked at run time. 200 accounts with ten years of history each take a few seconds.
