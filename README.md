@@ -74,6 +74,7 @@ Only tested:
   are checked by trying every cent, and large ones by bounds that cover every cent. The tests
   include lifelike years at the rates where two dips tie, and dips too narrow for the walk's stride.
 - Which mistakes in the accounts file or the command line are refused, and how the rest is read.
+  That a run with valid input succeeds, and that an account with a usable history gets a row.
 - Finding each account's history file, and passing on each of its lines. That a file which fails
   partway, or is a link out of its folder, gives no target. It's the runtime that refuses the link.
 - Printing the table, the wording of messages, and the other exit codes.
