@@ -143,6 +143,19 @@ test "a narrow dip is found where missing it would cost 0.026%" {
   expect cheapest_target(model, 10_352_000) == 10_492_918
 }
 
+test "the deeper of two dips that are under 2% apart is found" {
+  // The curve bottoms out at $100,006, and again at $101,960, where it's 0.02% lower.
+  tiers: accounts.Tiers = [
+    Tier { fee_cents: 195_189_197 },
+    Tier { over_cents: 75_000, fee_cents: 0 },
+  ]
+  flows: Flows =
+    List.filled(1000, Flow(-17_247_683)) + [-9_804_000] + List.filled(2640, Flow(-6_636_799))
+  model = Model { flows, overdraft: Schedule { tiers }, rate: 4.5 }
+  cost = model.cost_at(cheapest_target(model, 10_000_000)).total()
+  expect cost <= model.cost_at(10_196_000).total() + 1e-9
+}
+
 // A year of a small company's days. Weekends are quiet, and weekdays net within $3,000. Rent is
 // about $15,000 a month, payroll $60,000 a fortnight, and tax $200,000 a quarter.
 fn lifelike_year(seed: u64) -> Flows {
