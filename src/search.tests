@@ -1,10 +1,11 @@
+import arrays
 import random
 import ./accounts { Schedule, Tier }
 import ./bounds { balance_under, noticeable }
 import ./model { Flows }
-import ./money { Flow, Percent }
+import ./money { Cents, Flow, Percent, max_cents }
 
-fn flat_fee_model(flows: Flows, fee_cents: money.Cents, rate: Percent) -> Model {
+fn flat_fee_model(flows: Flows, fee_cents: Cents, rate: Percent) -> Model {
   Model { flows, overdraft: Schedule { tiers: [Tier { fee_cents }] }, rate }
 }
 
@@ -154,6 +155,61 @@ test "the deeper of two dips that are under 2% apart is found" {
   model = Model { flows, overdraft: Schedule { tiers }, rate: 4.5 }
   cost = model.cost_at(cheapest_target(model, 10_000_000)).total()
   expect cost <= model.cost_at(10_196_000).total() + 1e-9
+}
+
+fn determinant(columns: [[F64; 3]; 3]) -> F64 {
+  [a, b, c] = columns
+  a[0] * (b[1] * c[2] - b[2] * c[1])
+    - a[1] * (b[0] * c[2] - b[2] * c[0])
+    + a[2] * (b[0] * c[1] - b[1] * c[0])
+}
+
+fn three_tier_model(outflow: Cents, depths: [Cents; 3], fees: [Cents; 3], rate: Percent) -> Model {
+  tiers = List.filled_by(3, i => Tier { over_cents: depths[i], fee_cents: fees[i] })
+  Model { flows: [-outflow], overdraft: Schedule { tiers }, rate }
+}
+
+// Returns a model whose curve is level at each of `turns`, unless that takes a fee out of range.
+// The slope is linear in the three fees, so they're found by Cramer's rule.
+fn model_turning_at(turns: [Balance; 3], outflow: Cents, depths: [Cents; 3]) -> Model? {
+  single_fees: [[Cents; 3]; 3] = [[1, 0, 0], [0, 1, 0], [0, 0, 1]]
+  slopes_by_tier = arrays.map(single_fees, fees => {
+    arrays.map(turns, turn => three_tier_model(outflow, depths, fees, 0).point_at(turn).slope)
+  })
+
+  rate: Percent = 4.5
+  var fees: [Cents; 3] = [0; 3]
+  for tier in 0..3 {
+    var replaced = copy slopes_by_tier
+    replaced[tier] = [-money.daily_rate(rate); 3]
+    fees[tier] = try (determinant(replaced) / determinant(slopes_by_tier)).to_int(0, max_cents)
+  }
+
+  three_tier_model(outflow, depths, fees, rate)
+}
+
+test "neither of two dips is missed, however close they are and wherever the floor is" (seed: u64) {
+  billion = 1_000_000_000
+  var rng = random.new(seed), curves = 0
+  while curves < 20 {
+    // The curve bottoms out at `first` and at `second`, which are up to 5% apart.
+    first = rng.between(80 * billion, 90 * billion)
+    gap = rng.between(billion / 100, 4 * billion)
+    second = first + gap
+    depths: [Cents; 3] = [
+      0,
+      rng.between(100 * billion, 110 * billion) - first,
+      rng.between(140 * billion, 160 * billion) - first,
+    ]
+    turns: [Balance; 3] = [first, rng.between(first + 1, second - 1), second]
+    model = model_turning_at(turns, 100 * billion, depths) else continue
+    curves += 1
+
+    least = min(model.cost_at(first).total(), model.cost_at(second).total())
+    for floor in [first - rng.below(gap / 4), first - rng.below(10 * billion)] {
+      expect model.cost_at(cheapest_target(model, floor)).total() * (1.0 - 1e-7) <= least
+    }
+  }
 }
 
 // A year of a small company's days. Weekends are quiet, and weekdays net within $3,000. Rent is
