@@ -45,7 +45,8 @@ A line that can't be read is reported on standard error with its number, and ski
 Every day starts at the target, which forgoes a 365th of the yearly rate. The day's flow is like one
 of the history's days, with its amount varying normally by 10%, so a short history knows nothing of
 payments much larger than those in it. The cost curve can have several dips. The search walks up
-from the floor, and finds the bottom of each dip by Newton's method, on whole cents.
+from the floor, and looks closer wherever a bound on the curve leaves room for a cheaper balance.
+It finds the bottom of each dip by Newton's method, on whole cents.
 
 ## What's proved, and what's only tested
 
@@ -72,7 +73,8 @@ Only tested:
   and that costs are rounded to the nearest $0.0001.
 - That no other balance is cheaper than the target by over 0.01%, before rounding. Small accounts
   are checked by trying every cent, and large ones by bounds that cover every cent. The tests
-  include lifelike years at the rates where two dips tie, and dips too narrow for the walk's stride.
+  include lifelike years at the rates where two dips tie, and dips that are very narrow or very
+  close together. The bound that the search relies on is only tested too.
 - Which mistakes in the accounts file or the command line are refused, and how the rest is read.
   That a run with valid input succeeds, and that an account with a usable history gets a row.
 - Finding each account's history file, and passing on each of its lines. That a file which fails

@@ -29,8 +29,19 @@ pub type Flows = List<Flow> where it.size > 0
 // `rate` is what cash earns elsewhere.
 pub data Model { flows: Flows, overdraft: Schedule, rate: Percent }
 
-// A point on the cost curve, with the total's first and second slopes in the target.
-pub data Point { target: Balance, cost: Cost<F64>, slope: F64, curvature: F64 }
+// A point on the cost curve, with the total's first and second slopes in the target. `max_bend`
+// limits how far the rest of the curve can fall below the point's tangent.
+pub data Point { target: Balance, cost: Cost<F64>, slope: F64, curvature: F64, max_bend: F64 }
+
+// Returns a lower bound on the total cost of another balance, however near or far.
+//
+// Moving a bell curve by k deviations multiplies its height at z by exp(zk - k²/2), which is at
+// least 1 + zk - k²/2. No charge is negative, so a day's expected fees can't fall below their
+// tangent by more than k²/2 times what they are here. The idle cost is a straight line.
+pub fn Point.cost_bound_at(self, other: Balance) -> F64 {
+  distance = F64(other - @target)
+  @cost.total() + @slope * distance - @max_bend * distance * distance / 2.0
+}
 
 // The chance that a standard normal variable is below z.
 fn normal_cdf<T: Elementary>(z: T) -> T { 0.5 * (-z / F64(2).sqrt()).erfc() }
@@ -95,29 +106,34 @@ inline fn expected_fees<T: Elementary>(overdraft: Schedule, flow: Flow, target: 
   fees
 }
 
-fn Model.expected_cost<T: Elementary>(self, target: T) -> Cost<T> {
+// Returns the cost, and a Point's `max_bend`, which is the average of each day's fees divided by
+// the square of that day's deviation.
+fn Model.expected_cost<T: Elementary>(self, target: T) -> (Cost<T>, F64) {
   idle = daily_rate(@rate) * target
-  var sum = Cost { fees: T(0), idle: T(0) }
+  var sum = Cost { fees: T(0), idle: T(0) }, bends = 0.0
   for flow in @flows {
-    sum += Cost { fees: expected_fees(@overdraft, flow, target), idle }
+    fees = expected_fees(@overdraft, flow, target)
+    sum += Cost { fees, idle }
+    if fees.real() > 0.0 { bends += fees.real() / (variation * F64(flow)).powi(2) }
   }
 
-  sum / F64(@flows.size)
+  (sum / F64(@flows.size), bends / F64(@flows.size))
 }
 
-pub fn Model.cost_at(self, target: Balance) -> Cost<F64> { @expected_cost(F64(target)) }
+pub fn Model.cost_at(self, target: Balance) -> Cost<F64> { @expected_cost(F64(target)).0 }
 
 pub fn Model.point_at(self, target: Balance) -> Point {
   claim result.target == target
 
   [variable] = Dual.variables(Dual.variables([F64(target)]))
-  cost = @expected_cost(variable)
+  (cost, max_bend) = @expected_cost(variable)
   slope = cost.total().d[0]
   Point {
     target,
     cost: Cost { fees: cost.fees.real(), idle: cost.idle.real() },
     slope: slope.v,
     curvature: slope.d[0],
+    max_bend,
   }
 }
 

@@ -104,6 +104,23 @@ test "a point's slopes are those of the cost curve" {
   expect point.curvature.is_near((above - 2.0 * here + below) / 100.0, 1e-9)
 }
 
+test "no balance costs less than a point's bound on it" (model: Model, from: u8, to: u8) {
+  // Both balances are where the fees change, which is below twice the largest outflow.
+  point = model.point_at(model.safe_balance() * Int(from) / 255)
+  other = model.safe_balance() * Int(to) / 255
+
+  // This allows for rounding, and for the chances that are taken to be none.
+  margin = 1e-12 * point.cost.total() + 0.01
+  expect point.cost_bound_at(other) <= model.cost_at(other).total() * (1.0 + 1e-12) + margin
+}
+
+test "the bound can't be tighter at the top of a thin tier's bell curve" {
+  tiers: accounts.Tiers = [Tier { fee_cents: 1_000_000 }, Tier { over_cents: 2, fee_cents: 0 }]
+  point =
+    Model { flows: [-100_001, 0, -5], overdraft: Schedule { tiers }, rate: 5 }.point_at(100_000)
+  expect point.max_bend.is_near(-point.curvature, 1e-6 * point.max_bend)
+}
+
 test "no fees are expected at the safe balance" (model: Model) {
   expect model.cost_at(model.safe_balance()).fees == 0.0
 }

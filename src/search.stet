@@ -2,23 +2,28 @@
 //
 // The cost curve can dip once past each cluster of outflows, such as rent and payroll, so following
 // the slope from one start could end in the wrong dip. The search walks up from the floor, and
-// wherever the slope turns upward, it closes in on the bottom by Newton's method.
+// then halves each stride for as long as a bound says that it could hold a cheaper balance.
+// Wherever the slope turns upward, it closes in on the bottom by Newton's method.
 //
 // It only ever visits whole cents at or above the floor, so its answer needs no rounding.
 import ./model { Model, Point }
 import ./money { Balance }
 
-// The walk's stride is this fraction of the target. The model varies an outflow by a tenth, so the
-// curve takes several strides to bend.
+// The walk's stride is this fraction of the target. It's chosen for speed, since the bound finds
+// what the walk steps over.
 const stride_divisor = 50
+
+// A stretch of the curve isn't halved unless it might save more than this share of the cost.
+const negligible_saving = 1e-7
 
 // Newton's method takes a handful of steps, except in a dip so flat that its slope rounds to 0.
 // There it would creep a cent at a time, so after this many the interval is halved instead.
 const max_newton_steps = 12
 
-// Returns the cheaper point, or on a tie, the first.
+// Returns the cheaper point, or on a tie, the one that holds less cash.
 fn cheaper(first: Point, second: Point) -> Point {
-  if second.cost.total() < first.cost.total() { second } else { first }
+  is_second = (second.cost.total(), second.target) < (first.cost.total(), first.target)
+  if is_second { second } else { first }
 }
 
 // Returns where Newton's step from `point` lands, strictly between `low` and `high`. Returns none
@@ -59,29 +64,27 @@ fn bottom_of_dip(model: Model, falling: Point, rising: Point) -> Point {
   cheaper(low, high)
 }
 
-// Whether the slope may cross zero and come back between two points, although it has one sign at
-// both. It has to be heading for zero fast enough to get there, and then be moving away again.
-fn may_hide_dip(here: Point, next: Point) -> Bool {
-  projected_slope = here.slope + here.curvature * F64(next.target - here.target)
-  here.slope * next.slope > 0.0
-    and here.slope * projected_slope < 0.0
-    and next.slope * next.curvature > 0.0
-}
+// Returns the cheapest of `best` and the balances between two points that have both been compared
+// with it.
+fn cheapest_between(model: Model, low: Point, high: Point, best: Point) -> Point {
+  decreases high.target - low.target
 
-// Returns the walk's next point. A shallow dip can be narrower than a stride, so the stride is
-// halved for as long as it might clear one.
-fn step_up(model: Model, here: Point, ceiling: Balance) -> Point {
-  require here.target < ceiling
+  claim result.target == best.target or low.target <= result.target <= high.target
 
-  claim here.target < result.target <= ceiling
+  if high.target - low.target < 2 { return best }
 
-  stride = max(here.target / stride_divisor, 1)
-  var next = model.point_at(min(here.target + stride, ceiling))
-  while next.target - here.target >= 2 and may_hide_dip(here, next) {
-    next = model.point_at((here.target + next.target) / 2)
+  // Each end's bound covers its own half. A bound curves downward, so over that half it's least
+  // either in the middle, or at the end, which is no cheaper than `best`.
+  halfway = (low.target + high.target) / 2
+  bound = min(low.cost_bound_at(halfway), high.cost_bound_at(halfway))
+  if bound < best.cost.total() * (1.0 - negligible_saving) {
+    middle = model.point_at(halfway)
+    best_so_far = cheapest_between(model, low, middle, cheaper(best, middle))
+    return cheapest_between(model, middle, high, best_so_far)
   }
 
-  next
+  is_dip = low.slope < 0.0 and high.slope >= 0.0
+  if is_dip { cheaper(best, bottom_of_dip(model, low, high)) } else { best }
 }
 
 pub fn cheapest_target(model: Model, floor: Balance) -> Balance {
@@ -92,16 +95,24 @@ pub fn cheapest_target(model: Model, floor: Balance) -> Balance {
   claim result == floor or any flow in model.flows { result <= -2 * flow }
 
   ceiling = model.safe_balance()
-  var here = model.point_at(floor), best = here
+  var here = model.point_at(floor), best = here, walked: List<Point> = [here]
 
   // Once the idle cost alone is as much as the best total, no higher target can be cheaper.
   while here.target < ceiling and here.cost.idle < best.cost.total() {
-    invariant best.target <= here.target <= max(floor, ceiling)
+    invariant floor <= best.target <= max(floor, ceiling)
+    invariant every point in walked { floor <= point.target <= max(floor, ceiling) }
 
-    next = step_up(model, here, ceiling)
-    is_dip = here.slope < 0.0 and next.slope >= 0.0
-    best = cheaper(best, if is_dip { bottom_of_dip(model, here, next) } else { next })
-    here = next
+    stride = max(here.target / stride_divisor, 1)
+    here = model.point_at(min(here.target + stride, ceiling))
+    best = cheaper(best, here)
+    walked.push(here)
+  }
+
+  // This comes after the whole walk, whose best point rules out most strides at once.
+  for i in 1..walked.size {
+    invariant floor <= best.target <= max(floor, ceiling)
+
+    best = cheapest_between(model, walked[i - 1], walked[i], best)
   }
 
   best.target
