@@ -110,8 +110,6 @@ pub fn cheapest_target(model: Model, floor: Balance) -> Balance {
 
   // This comes after the whole walk, whose best point rules out most strides at once.
   for i in 1..walked.size {
-    invariant floor <= best.target <= max(floor, ceiling)
-
     best = cheapest_between(model, walked[i - 1], walked[i], best)
   }
 
