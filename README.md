@@ -31,7 +31,9 @@ overdrafts: here one $35 fee is less than the interest on covering payroll all t
 
 **A history** has a line such as `2026-03-02,-412550` for each day's net flow, which is negative
 when more went out than came in. List quiet days and weekends with 0, since only listed days count.
-A line that can't be read is reported on standard error with its number, and skipped.
+Lines with the same date are added up, so don't join exports that overlap.
+A line that can't be read is reported on standard error with its number, and skipped. A file that was
+cut off in the middle of an amount can't be told from a whole one.
 
 | Exit code | Meaning |
 |-|-|

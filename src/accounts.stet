@@ -26,7 +26,7 @@ fn is_rising(tiers: [Tier]) -> Bool {
 
 pub fn parse(file: [u8]) -> List<Account> {
   // The accounts are all of those in the file, as the strict reader gave them, and no two share a
-  // name, and so a history.
+  // name. They can still share a history, by a link or on a disk that ignores case.
   claim if succeeds {
     json.decode_strict<List<Account>>(file) returns decoded and decoded == result
   }
