@@ -1,4 +1,3 @@
-import arrays
 import random
 import ./accounts { Schedule, Tier }
 import ./bounds { balance_under, noticeable }
@@ -172,10 +171,13 @@ fn three_tier_model(outflow: Cents, depths: [Cents; 3], fees: [Cents; 3], rate: 
 // Returns a model whose curve is level at each of `turns`, unless that takes a fee out of range.
 // The slope is linear in the three fees, so they're found by Cramer's rule.
 fn model_turning_at(turns: [Balance; 3], outflow: Cents, depths: [Cents; 3]) -> Model? {
-  single_fees: [[Cents; 3]; 3] = [[1, 0, 0], [0, 1, 0], [0, 0, 1]]
-  slopes_by_tier = arrays.map(single_fees, fees => {
-    arrays.map(turns, turn => three_tier_model(outflow, depths, fees, 0).point_at(turn).slope)
-  })
+  var slopes_by_tier = [[0.0; 3]; 3]
+  for tier in 0..3 {
+    var one_fee: [Cents; 3] = [0; 3]
+    one_fee[tier] = 1
+    model = three_tier_model(outflow, depths, one_fee, 0)
+    for at, turn in turns { slopes_by_tier[tier][at] = model.point_at(turn).slope }
+  }
 
   rate: Percent = 4.5
   var fees: [Cents; 3] = [0; 3]
