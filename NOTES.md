@@ -1,23 +1,7 @@
 # Notes
 
 ## Open questions
-- **Are two lines with one date parts of that day, or a mistake?** They're added up, with no warning,
-  so exports that overlap count days twice. Repeating the example's last week of payables takes its
-  target from $26,112 to $50,401. A repeated date could be reported and skipped instead, but then a
-  history couldn't list single payments.
-- **Should a last line with no line ending be trusted?** It is, since spreadsheets write such files.
-  So a file that's cut off inside its last amount gives no warning. Losing three digits of the
-  example's payroll takes its cost from $3.60 a day to $0.10. Such a line could be reported instead.
-- **How should flows be modeled?** The spec doesn't say. Tomorrow is taken to be like one of the
-  history's days, with its amount varying normally by 10%. One bell curve over all days would hide
-  payroll days, and would take a large receipt for a risk. The 10% is a judgment and isn't fitted,
-  so a payment that's always exactly $1,000 can get a target of $1,356.
-- **Is a date that the history leaves out a day with no flow?** It's taken to be unknown, and isn't
-  counted. That overstates how often fees come if quiet days are left out, but a mistyped year or a
-  gap in the records can't make an account look safe. Without its zeros, the example's payroll
-  costs $8.85 a day and not $3.60.
-- **How near to the least cost does a target have to be?** The spec gives no figure. The one in
-  rule 4 is a judgment: it's ten cents for each $1,000 of cost.
+None.
 
 ## Rules that must always hold
 1. No target is below its account's mandated floor.
@@ -28,6 +12,9 @@
 5. A history line that isn't a date and a signed amount of cents is reported and skipped, and
    changes no target.
 6. A mistake in the accounts file, such as a misspelled floor, is refused and never ignored.
+7. Adding at the end of a history a copy of a line that was counted never changes the account's row.
+8. Listing with 0 a date that's already counted as quiet never changes the account's row.
+9. A skipped line leaves the row just as it would be without that line.
 
 ## Other rules
 - Blank lines and a `date,cents` header are passed over without a report, wherever they are.
@@ -35,7 +22,13 @@
 - A history's lines may be in any order. Spaces around a cell are allowed, and quotes aren't.
 - A flow, a day's total, a floor, a fee or a tier's depth is at most 10^15 cents, so that floats can
   tell every cent apart. A history line that passes that limit, or would take its day's total so far
-  past it, is reported and skipped. Only then does the order of the lines matter.
+  past it, is reported and skipped. Only then can the order of the lines change the row.
+- A line with the date and amount of an earlier line that was counted is reported as a repeat and
+  skipped, even if it would also pass the day's limit. Amounts are compared as numbers, 0 included.
+- Between two dates that have a counted line, a run of one to four missing dates counts as days with
+  a flow of 0. A date whose only lines were skipped is missing, so it can be one of those days.
+- No date of a longer run is counted. The account gets one notice of how many such dates it has,
+  after its skipped lines, unless it gets no target. The notice doesn't change the exit code.
 - A rate is from 0 to 10,000%, with up to six decimal places. At a negative one no target is best.
 - A target above the floor is at most twice the largest outflow. At a rate of 0, it's about where
   fees vanish.
