@@ -31,9 +31,12 @@ overdrafts: here one $35 fee is less than the interest on covering payroll all t
 
 **A history** has a line such as `2026-03-02,-412550` for each day's net flow, which is negative
 when more went out than came in. List quiet days and weekends with 0, since only listed days count.
-Lines with the same date are added up, so don't join exports that overlap.
 A line that can't be read is reported on standard error with its number, and skipped. A file that was
 cut off in the middle of an amount can't be told from a whole one.
+
+Lines with one date and different amounts are added up. A line that repeats the date and amount of
+one that was counted is reported and skipped, so exports that overlap don't count it twice. That
+means that **two equal payments on one day need to be written as one line.**
 
 | Exit code | Meaning |
 |-|-|
@@ -59,8 +62,9 @@ Proved, for every input:
   the same way. They're compared on every run, and the floor is kept unless the target is cheaper.
 - The search always ends, and what it finds is the target whenever the saving shows in the report.
 - A history line that's a real date, a comma and signed whole cents is added to its own day and no
-  other, unless it or the day's total would pass 10^15 cents. A blank line or the header changes
-  nothing. Every other line is refused, changes nothing, and has a message of its own.
+  other, unless it repeats a counted line, or it or the day's total would pass 10^15 cents. A blank
+  line or the header changes nothing. Every other line is refused, changes nothing, and has a
+  message of its own.
 - Each day of a history is handed to the pricing exactly once.
 - Each account is tuned by its own floor and fees, the history that was read for it, and the rate
   that was given. No two accounts share a name, and a refused accounts file gives no report.

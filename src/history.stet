@@ -7,12 +7,14 @@ pub table Problem | message: LogLine {
   no_comma        | "expected DATE,CENTS"
   bad_date        | "expected a real date, written as YYYY-MM-DD"
   bad_amount      | "expected a whole number of cents, from -10^15 to 10^15"
+  repeated        | "repeats the date and amount of an earlier line"
   day_too_large   | "the day's lines add up to more than 10^15 cents"
 }
 
 pub data Entry { date: Date, flow: Flow }
 
-pub type History { pub readonly by_date: Map<Date, Flow> }
+// `counted` has the entries that have been added up in `by_date`, and none that was skipped.
+pub type History { pub readonly by_date: Map<Date, Flow>, pub readonly counted: Set<Entry> }
 
 // The entry that a line spells, if it's a real date, a comma and a signed whole number of cents.
 spec fn spelled_entry(line: [u8]) -> Entry? {
@@ -56,9 +58,9 @@ pub fn is_filler(line: [u8]) -> Bool {
 }
 
 pub fn History.new() -> History {
-  claim result.by_date.is_empty()
+  claim result.by_date.is_empty() and result.counted.is_empty()
 
-  History { by_date: Map() }
+  History { by_date: Map(), counted: Set() }
 }
 
 // A day's net flow once `entry` has been added to it.
@@ -70,32 +72,43 @@ spec fn History.has_room_for(self, entry: Entry) -> Bool {
   -money.max_cents <= @total_with(entry) <= money.max_cents
 }
 
-// Whether `after` is `before` with the entry added to its own day, and to no other.
+spec fn History.accepts(self, entry: Entry) -> Bool {
+  not @counted.has(entry) and @has_room_for(entry)
+}
+
+// Whether `after` is `before` with the entry counted, and added to its own day and to no other.
 spec fn is_added(before: History, entry: Entry, after: History) -> Bool {
   after.by_date.get(entry.date) is some(flow)
     and flow == before.total_with(entry)
     and every other: Date {
       if other != entry.date { after.by_date.get(other) == before.by_date.get(other) }
     }
+    and every other: Entry {
+      after.counted.has(other) == (other == entry or before.counted.has(other))
+    }
 }
 
-// Adds an entry to its day's net flow.
+// Adds an entry to its day's net flow, unless it has been counted already, as when exports overlap.
 pub fn History.add(edit self, entry: Entry) {
-  claim succeeds == (old self).has_room_for(entry)
+  claim succeeds == (old self).accepts(entry)
+  claim (fails Problem.repeated) == (old @counted).has(entry)
   claim if succeeds { is_added(old self, entry, self) }
+
+  if @counted.has(entry) { fail Problem.repeated }
 
   so_far = @by_date.get(entry.date) else 0
   @by_date[entry.date] = Flow.of(so_far + entry.flow) else fail Problem.day_too_large
+  @counted.add(entry)
 }
 
 pub fn History.add_line(edit self, line: [u8]) {
   // A skipped line changes nothing.
   claim if fails { identical(self, old self) }
 
-  // A line that spells an entry is added, unless its day is full. Of the other lines, only a blank
-  // one or the header isn't refused, and neither changes anything.
+  // A line that spells an entry is added, unless it's a repeat or its day is full. Of the other
+  // lines, only a blank one or the header isn't refused, and neither changes anything.
   claim match spelled_entry(line) {
-    some(entry) => if (old self).has_room_for(entry) {
+    some(entry) => if (old self).accepts(entry) {
       succeeds and is_added(old self, entry, self)
     } else {
       fails

@@ -36,6 +36,34 @@ test "days with the same flow each count, and so does one whose lines cancel" {
     == [-5, -5, 0]
 }
 
+test "a line with the date and amount of a counted one is a repeat, however it's written" {
+  (first, again) = each(("-500", "-500"), ("-500", " -0500 "), ("7", "+7"), ("0", "0"), ("0", "-0"))
+  expect flows_of([
+    "2026-03-02,{first}",
+    "2026-03-02,90",
+    "2026-03-03,1",
+    " 2026-03-02 ,{again}",
+  ]) fails Problem.repeated
+}
+
+test "a line that only matches its day's total isn't a repeat" {
+  expect flows_of(["2026-03-02,-5", "2026-03-02,-7", "2026-03-02,-12"]) == [-24]
+}
+
+test "a repeat is called one even if its day has no room for it" {
+  line = "2026-03-02,-1000000000000000"
+  expect flows_of([line, line]) fails Problem.repeated
+}
+
+test "a line that was skipped doesn't make its copy a repeat" {
+  var history = History.new()
+  history.add_line("2026-03-02,-1000000000000000")
+  expect history.add_line("2026-03-02,-1") fails Problem.day_too_large
+  history.add_line("2026-03-02,1000000000000000")
+  history.add_line("2026-03-02,-1")
+  expect history.flows() == [-1]
+}
+
 test "a line needs a comma" {
   expect flows_of([each("2026-03-02", "-500", "2026-03-02 -500")]) fails Problem.no_comma
 }

@@ -10,6 +10,7 @@ const accounts_file =
 
 const two_days = "date,cents\n2026-03-02,-100000\n2026-03-03,+100000\n"
 const command = "accounts.json flows --rate 3.65"
+const repeats = "repeats the date and amount of an earlier line"
 
 const full_report = """
   account  days    floor $   target $  fees $/day  idle $/day  cost $/day  at floor $/day
@@ -55,6 +56,75 @@ test "accounts with different flows and fees are each tuned by their own" with s
     write_file("accounts.json", example_accounts)
     for (name, lines) in example_flows { write_file("flows/{name}", lines) }
     expect run_command("accounts.json flows --rate 4.5") == CommandResult { stdout }
+  })
+}
+
+test "exports that overlap give the same report, and each repeat is reported" with scenarios {
+  with_tool(() => {
+    write_file("accounts.json", example_accounts)
+    for (name, lines) in example_flows { write_file("flows/{name}", lines) }
+    stdout = run_command(command).stdout
+
+    var payables = scenarios.read_file("flows/payables.csv") else panic("it was just written")
+    var stderr = ""
+    for index, line in (copy payables).lines().last_items(7) {
+      payables += "{line}\n"
+      stderr += "tuner: flows/payables.csv:{index + 12}: skipped: {repeats}\n"
+    }
+
+    write_file("flows/payables.csv", payables)
+    expect run_command(command) == CommandResult { exit_code: 1, stdout, stderr }
+  })
+}
+
+// Runs the tool at 4.5% on accounts that have a $35 fee, given each one's name and history.
+fn run_on(histories: [(Str, Str)], floor_cents: money.Cents = 0) -> CommandResult {
+  var listed = List<Account>()
+  for (name, lines) in histories {
+    overdraft = Schedule { tiers: [Tier { fee_cents: 3500 }] }
+    listed.push(Account { name, floor_cents, overdraft })
+    write_file("flows/{name}.csv", lines)
+  }
+
+  write_file("accounts.json", json.encode(listed))
+  run_command("accounts.json flows --rate 4.5")
+}
+
+test "the lines after some repeats still count" with scenarios {
+  overlap = "2026-03-04,-1275025\n2026-03-05,-96040\n2026-03-06,640000\n"
+  lines = "2026-03-02,-412550\n2026-03-03,183000\n{overlap}{overlap}2026-03-07,0\n"
+  stdout = """
+    account   days  floor $   target $  fees $/day  idle $/day  cost $/day  at floor $/day
+    payables     6     0.00  15,710.35      0.0591      1.9369      1.9960         17.5000
+
+    """
+  stderr = [6, 7, 8].map(n => "tuner: flows/payables.csv:{n}: skipped: {repeats}\n").join("")
+  with_tool(() => {
+    expect run_on([("payables", lines)]) == CommandResult { exit_code: 1, stdout, stderr }
+  })
+}
+
+test "different amounts on one date are added up with no message" with scenarios {
+  lines = "2026-03-02,-50000\n2026-03-02,-70000\n2026-03-03,-50000\n2026-03-02,-120000\n"
+  stdout = """
+    account  days  floor $  target $  fees $/day  idle $/day  cost $/day  at floor $/day
+    ops         2     0.00  3,193.35      0.0083      0.3937      0.4020         35.0000
+
+    """
+  with_tool(() => { expect run_on([("ops", lines)]) == CommandResult { stdout } })
+}
+
+test "a repeat is reported even if it's 0, or is written another way" with scenarios {
+  lines =
+    "2026-03-02,-50000\n2026-03-02,-70000\n2026-03-03,0\n 2026-03-02 , -050000\n2026-03-03,0\n"
+  stdout = """
+    account  days  floor $  target $  fees $/day  idle $/day  cost $/day  at floor $/day
+    ops         2     0.00  1,621.09      0.0039      0.1999      0.2038         17.5000
+
+    """
+  stderr = [4, 5].map(n => "tuner: flows/ops.csv:{n}: skipped: {repeats}\n").join("")
+  with_tool(() => {
+    expect run_on([("ops", lines)]) == CommandResult { exit_code: 1, stdout, stderr }
   })
 }
 
@@ -107,6 +177,7 @@ data Sample {
   deep_fee_cents: u16,
   interest_percent: u8,
   lines: Lines,
+  overlap: u8,  // how many of the last lines are written again
 }
 
 type Samples = List<Sample> where it.size <= 4
@@ -118,7 +189,11 @@ fn write_history(file: Str, lines: [Line]) -> (List<money.Flow>, Text) {
     match line {
       :entry(day, cents) => {
         contents.extend("2026-03-0{day},{cents}")
-        totals[day] = (totals[day] else 0) + Int(cents)
+        if lines[..index].has(line) {
+          messages += "tuner: {file}:{index + 1}: skipped: {repeats}\n"
+        } else {
+          totals[day] = (totals[day] else 0) + Int(cents)
+        }
       }
       :bad(bad) => {
         contents.extend(bad.bytes)
@@ -151,7 +226,8 @@ test "each row is what its account would get alone, in the order listed" (
       account = Account { name, floor_cents: sample.floor_cents, overdraft }
       listed.push(account)
 
-      (days, messages) = write_history("flows/{name}.csv", sample.lines)
+      lines = sample.lines + sample.lines.last_items(Int(sample.overlap) % 4)
+      (days, messages) = write_history("flows/{name}.csv", lines)
       stderr += messages
       if Flows.of(days) is some(flows) {
         rows.push(tuning.tune(account, flows, Percent(rate)))
