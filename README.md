@@ -10,9 +10,9 @@ fees plus forgone interest are least. No target is below its account's mandated 
 
 ```
 account   days    floor $   target $  fees $/day  idle $/day  cost $/day  at floor $/day
-payables    10   5,000.00  26,112.30      0.1230      3.2193      3.3423         35.5145
-payroll     10       0.00     814.28      3.5022      0.1004      3.6026         14.0000
-escrow      10  25,000.00  25,000.00      0.0000      3.0822      3.0822          3.0822
+payables    12   5,000.00  25,884.61      0.1282      3.1913      3.3195         29.6981
+payroll     12       0.00     810.77      2.9189      0.1000      3.0189         11.6667
+escrow      12  25,000.00  25,000.00      0.0000      3.0822      3.0822          3.0822
 ```
 
 `--rate` is what cash earns elsewhere, in percent a year. Amounts go in as cents, and are reported
@@ -30,13 +30,18 @@ overdrafts: here one $35 fee is less than the interest on covering payroll all t
 | `overdraft.interest_percent` | Yearly interest on the whole overdraft. It's 0 if left out. |
 
 **A history** has a line such as `2026-03-02,-412550` for each day's net flow, which is negative
-when more went out than came in. List quiet days and weekends with 0, since only listed days count.
+when more went out than came in.
 A line that can't be read is reported on standard error with its number, and skipped. A file that was
 cut off in the middle of an amount can't be told from a whole one.
 
 Lines with one date and different amounts are added up. A line that repeats the date and amount of
 one that was counted is reported and skipped, so exports that overlap don't count it twice. That
 means that **two equal payments on one day need to be written as one line.**
+
+Banks list only business days, but idle cash forgoes interest on every day. So between two dates that
+have a counted line, a run of one to four missing dates counts as quiet days with a flow of 0, and is
+included in `days`. None of a longer run is counted, and nothing before the first date or after the
+last. That means that **a quiet spell of five days or more needs its zeros.**
 
 | Exit code | Meaning |
 |-|-|

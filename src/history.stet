@@ -2,6 +2,9 @@
 import time { Date }
 import ./money { Flow }
 
+// The longest run of missing dates that's taken to be quiet: a weekend with a holiday on each side.
+pub const max_quiet_run = 4
+
 // Why a line is skipped.
 pub table Problem | message: LogLine {
   no_comma        | "expected DATE,CENTS"
@@ -119,16 +122,35 @@ pub fn History.add_line(edit self, line: [u8]) {
   if not is_filler(line) { @add(parse_entry(line)) }
 }
 
-// Returns each day's net flow. They're sorted, so that the order of the lines can't affect how
-// a sum of floats rounds.
+// How many dates between a history's first and last have no counted line. Those in short runs are
+// quiet days. A long run may be lost records or a mistyped year, and zeros there would make the
+// account look safe.
+pub data Gaps { quiet: Size = 0, uncounted: Size = 0 }
+
+pub fn History.gaps(self) -> Gaps {
+  days = @by_date.keys().map(date => date.day_number()).sorted()
+  var gaps = Gaps {}
+  for i in 1..days.size {
+    missing = days[i] - days[i - 1] - 1
+    if missing <= max_quiet_run { gaps.quiet += missing } else { gaps.uncounted += missing }
+  }
+
+  gaps
+}
+
+// Returns each day's net flow, with 0 for a quiet day. They're sorted, so that neither the order of
+// the lines nor which zeros are listed can affect how a sum of floats rounds.
 pub fn History.flows(self) -> List<Flow> {
   // Each day is given once, even if another day has the same flow.
-  claim result.size == @by_date.size
+  spec quiet_days = @gaps().quiet
+  claim result.size == @by_date.size + quiet_days
   claim every flow: Flow {
-    result.count(given => given == flow) == @by_date.entry_list().count(day => day.value == flow)
+    result.count(given => given == flow)
+      == @by_date.entry_list().count(day => day.value == flow)
+        + if flow == 0 { quiet_days } else { 0 }
   }
 
   claim result.is_sorted()
 
-  @by_date.values().sorted()
+  (@by_date.values() + List.filled(@gaps().quiet, Flow(0))).sorted()
 }

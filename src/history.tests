@@ -1,8 +1,10 @@
-fn flows_of(lines: [Str]) -> List<Flow> {
+fn history_of(lines: [Str]) -> History {
   var history = History.new()
   for line in lines { history.add_line(line) }
-  history.flows()
+  history
 }
+
+fn flows_of(lines: [Str]) -> List<Flow> { history_of(lines).flows() }
 
 test "a line is a date and a signed amount of cents" {
   expect flows_of(["2026-03-02,-125000", "2026-03-03,+7", " 2026-03-04 , 0 "]) == [-125000, 0, 7]
@@ -64,6 +66,24 @@ test "a line that was skipped doesn't make its copy a repeat" {
   expect history.flows() == [-1]
 }
 
+test "a run of up to four missing dates is quiet days, and none of a longer run is" {
+  expect flows_of(["2026-03-01,-5", "2026-03-03,7"]) == [-5, 0, 7]
+  expect flows_of(["2026-03-06,7", "2026-03-01,-5"]) == [-5, 0, 0, 0, 0, 7]
+  expect flows_of(["2026-03-01,-5", "2026-03-07,7"]) == [-5, 7]
+}
+
+test "a date whose lines come to 0 ends a run like any other" {
+  expect history_of(["2026-03-01,5", "2026-03-06,8", "2026-03-06,-8", "2026-03-11,0"]).gaps()
+    == Gaps { quiet: 8 }
+}
+
+test "missing dates are counted by the calendar" {
+  expect history_of(["2028-02-25,1", "2028-03-02,1"]).gaps() == Gaps { uncounted: 5 }
+  expect history_of(["2100-02-25,1", "2100-03-02,1"]).gaps() == Gaps { quiet: 4 }
+  expect history_of(["1969-12-30,1", "1970-01-02,1"]).gaps() == Gaps { quiet: 2 }
+  expect history_of(["9999-12-31,1", "0000-01-01,1"]).gaps() == Gaps { uncounted: 3_652_423 }
+}
+
 test "a line needs a comma" {
   expect flows_of([each("2026-03-02", "-500", "2026-03-02 -500")]) fails Problem.no_comma
 }
@@ -97,4 +117,62 @@ test "a damaged line is skipped or read, and never panics" (position: u8, byte: 
   }
 
   expect history.flows().size == 1
+}
+
+// The dates and amounts are few, so that lines often repeat or fill a day, and runs of every length
+// up to five and beyond are common.
+type Day = Int where 1 <= it <= 20
+type Choice = Int where 0 <= it <= 5
+type Drawn = List<(Day, Choice)> where it.size <= 12
+
+const amounts = ["0", "-7", "7", "-1000000000000000", "1000000000000000", "12.50"]
+
+fn line_on(day: Day, amount: Str) -> Text { "2026-03-{day.zero_pad(2)},{amount}" }
+
+fn drawn_lines(drawn: Drawn) -> List<Text> {
+  drawn.map(((day, choice)) => line_on(day, amounts[choice]))
+}
+
+// Returns the history, and the positions of the lines that were skipped.
+fn read_skipping(lines: [Text]) -> (History, List<Int>) {
+  var history = History.new(), skipped = List<Int>()
+  for at, line in lines {
+    history.add_line(line) catch _ { skipped.push(at) }
+  }
+
+  (history, skipped)
+}
+
+test "a copy of a counted line at the end changes no flow" (drawn: Drawn) {
+  lines = drawn_lines(drawn)
+  (history, skipped) = read_skipping(lines)
+  for at, line in lines {
+    if not skipped.has(at) {
+      expect read_skipping(lines + [line]).0.flows() == history.flows()
+    }
+  }
+}
+
+test "listing a quiet date with 0 changes no flow, wherever the line goes" (drawn: Drawn) {
+  lines = drawn_lines(drawn)
+  history = read_skipping(lines).0
+  listed = history.by_date.keys().map(date => date.day)
+  for day in 1..=20 {
+    before = listed.filter(other => other <= day).max() else continue
+    after = listed.filter(other => other >= day).min() else continue
+    if not 2 <= after - before <= 5 { continue }
+
+    for at in 0..=lines.size {
+      with_zero = lines[..at] + [line_on(day, "0")] + lines[at..]
+      expect read_skipping(with_zero).0.flows() == history.flows()
+    }
+  }
+}
+
+test "the flows are just as they would be without a skipped line" (drawn: Drawn) {
+  lines = drawn_lines(drawn)
+  (history, skipped) = read_skipping(lines)
+  for at in skipped {
+    expect read_skipping(lines[..at] + lines[at + 1..]).0.flows() == history.flows()
+  }
 }

@@ -44,12 +44,12 @@ test "it reports each target, its cost and the cost at the floor" with scenarios
 }
 
 test "accounts with different flows and fees are each tuned by their own" with scenarios {
-  // This is the example in README.md. Its figures were checked by a separate program.
+  // This is the example in README.md. Each history leaves out a weekend.
   stdout = """
     account   days    floor $   target $  fees $/day  idle $/day  cost $/day  at floor $/day
-    payables    10   5,000.00  26,112.30      0.1230      3.2193      3.3423         35.5145
-    payroll     10       0.00     814.28      3.5022      0.1004      3.6026         14.0000
-    escrow      10  25,000.00  25,000.00      0.0000      3.0822      3.0822          3.0822
+    payables    12   5,000.00  25,884.61      0.1282      3.1913      3.3195         29.6981
+    payroll     12       0.00     810.77      2.9189      0.1000      3.0189         11.6667
+    escrow      12  25,000.00  25,000.00      0.0000      3.0822      3.0822          3.0822
 
     """
   with_tool(() => {
@@ -128,6 +128,21 @@ test "a repeat is reported even if it's 0, or is written another way" with scena
   })
 }
 
+test "a weekend that's left out counts as if it were listed with zeros" with scenarios {
+  payroll = "2026-03-09,-42000\n2026-03-05,-61550\n2026-03-06,-18450000\n"
+  listed =
+    "2026-03-05,-61550\n2026-03-06,-18450000\n2026-03-07,0\n2026-03-08,0\n2026-03-09,-42000\n"
+  stdout = """
+    account  days  floor $  target $  fees $/day  idle $/day  cost $/day  at floor $/day
+    payroll     5     0.00    827.08      7.0021      0.1020      7.1041         21.0000
+    listed      5     0.00    827.08      7.0021      0.1020      7.1041         21.0000
+
+    """
+  with_tool(() => {
+    expect run_on([("payroll", payroll), ("listed", listed)]) == CommandResult { stdout }
+  })
+}
+
 test "a history may come from a spreadsheet, in any order" with scenarios {
   with_tool(() => {
     write_file("flows/ops.csv", "\u{feff}Date,Cents\r\n2026-03-03,100000\r\n\r\n2026-03-02,-100000")
@@ -166,8 +181,8 @@ test "each bad line is reported by number, and changes no target" (
   })
 }
 
-// There are only a few dates, so that lines often share one.
-type Day = Int where 1 <= it <= 4
+// There are only a few dates, so that lines often share one. They leave short and long runs.
+type Day = Int where 1 <= it <= 4 or it == 9 or it == 15
 type Line = entry(Day, i32) | bad(BadLine) | blank | header
 type Lines = List<Line> where it.size <= 12
 
@@ -184,11 +199,11 @@ type Samples = List<Sample> where it.size <= 4
 
 // Writes an account's history, and returns its days' net flows and the messages that are due.
 fn write_history(file: Str, lines: [Line]) -> (List<money.Flow>, Text) {
-  var contents = List<u8>(), totals: [Int?; 5] = [none; 5], messages = ""
+  var contents = List<u8>(), totals: [Int?; 16] = [none; 16], messages = ""
   for index, line in lines {
     match line {
       :entry(day, cents) => {
-        contents.extend("2026-03-0{day},{cents}")
+        contents.extend("2026-03-{day.zero_pad(2)},{cents}")
         if lines[..index].has(line) {
           messages += "tuner: {file}:{index + 1}: skipped: {repeats}\n"
         } else {
@@ -207,7 +222,19 @@ fn write_history(file: Str, lines: [Line]) -> (List<money.Flow>, Text) {
   }
 
   write_file(file, contents)
-  (totals.filter_map(total => total.map(cents => money.Flow(cents))).sorted(), messages)
+  var flows = List<money.Flow>()
+  for day, total in totals {
+    if total is some(cents) {
+      flows.push(cents)
+      continue
+    }
+
+    before = totals[..day].find_last_where(other => other is not none) else continue
+    ahead = totals[day..].find_where(other => other is not none) else continue
+    if totals[before + 1..day + ahead].size <= 4 { flows.push(0) }
+  }
+
+  (flows.sorted(), messages)
 }
 
 test "each row is what its account would get alone, in the order listed" (

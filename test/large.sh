@@ -4,6 +4,7 @@ set -eu
 
 # Writes accounts.json, and a history for each of $1 accounts with 336 days in each of $2 years.
 # The flows are mostly within $5,000, with a payroll of about $90,000 on the 14th and the 28th.
+# The dates after the 28th are left out, so they're quiet days, except in the last month.
 make_input() {
   rm -rf flows
   mkdir flows
@@ -32,7 +33,7 @@ check_report() {
 }
 
 make_input 200 10
-check_report 200 3360
+check_report 200 3650
 
 make_input 1 1000
-check_report 1 336000
+check_report 1 365240
