@@ -38,10 +38,12 @@ Lines with one date and different amounts are added up. A line that repeats the 
 one that was counted is reported and skipped, so exports that overlap don't count it twice. That
 means that **two equal payments on one day need to be written as one line.**
 
-Banks list only business days, but idle cash forgoes interest on every day. So between two dates that
-have a counted line, a run of one to four missing dates counts as quiet days with a flow of 0, and is
-included in `days`. None of a longer run is counted, and nothing before the first date or after the
-last. That means that **a quiet spell of five days or more needs its zeros.**
+Banks list only business days, but idle cash forgoes interest on every day. So between two dates
+that have a counted line, a run of one to four missing dates counts as quiet days with a flow of 0,
+which are included in `days`. None of a longer run is counted, and nothing before the first date or
+after the last. That means that **a quiet spell of five days or more needs its zeros.** An account
+with such runs gets one notice on standard error, with the number of dates that are uncounted. The
+notice doesn't change the exit code.
 
 | Exit code | Meaning |
 |-|-|

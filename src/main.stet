@@ -56,6 +56,14 @@ fn Run.read_history(edit self, file: Path) -> History {
 
 fn history_file(histories: Path, account: Account) -> Path { "{histories}/{account.name}.csv" }
 
+// This is only a notice, so it leaves the run complete.
+fn note_uncounted(account: Account, dates: Size) {
+  if dates == 0 { return }
+
+  long_runs = "runs of more than {history.max_quiet_run} missing dates"
+  complain("{account.name}: {dates} dates are uncounted, in {long_runs}")
+}
+
 // An account with no usable history gets no target, since any figure would be a guess.
 fn Run.tune(edit self, account: Account, histories: Path, rate: Percent) {
   // The account is tuned by its own floor, fees and history, and only if that was read to the end.
@@ -83,6 +91,7 @@ fn Run.tune(edit self, account: Account, histories: Path, rate: Percent) {
 
   flows = Flows.of(days.flows())
     else return @leave_out("no target for {account.name}: {file} has no valid flows")
+  note_uncounted(account, days.gaps().uncounted)
   @tunings.push(tuning.tune(account, flows, rate))
 }
 

@@ -143,6 +143,54 @@ test "a weekend that's left out counts as if it were listed with zeros" with sce
   })
 }
 
+fn notice(name: Str, dates: Int) -> Text {
+  "tuner: {name}: {dates} dates are uncounted, in runs of more than 4 missing dates\n"
+}
+
+test "five missing dates get a notice and still exit with 0, and four get none" with scenarios {
+  four = "2026-04-02,-18450000\n2026-04-07,-42000\n"
+  five = "2026-04-02,-18450000\n2026-04-08,-42000\n"
+  stdout = """
+    account  days  floor $  target $  fees $/day  idle $/day  cost $/day  at floor $/day
+    four        6     0.00    566.80      5.8347      0.0699      5.9046         11.6667
+    five        2     0.00    579.45     17.5013      0.0714     17.5727         35.0000
+
+    """
+  with_tool(() => {
+    expect run_on([("four", four), ("five", five)])
+      == CommandResult { stdout, stderr: notice("five", 5) }
+  })
+}
+
+test "an account's long runs share one notice, and a mistyped year adds one day" with scenarios {
+  lines =
+    "2027-12-31,-300000\n2028-01-03,5000\n2028-02-28,-9000000\n2028-03-01,-20000\n2082-03-02,0\n"
+  stdout = """
+    account  days   floor $  target $  fees $/day  idle $/day  cost $/day  at floor $/day
+    leap        8  1,000.00  3,832.92      4.3870      0.4726      4.8596          8.8733
+
+    """
+  with_tool(() => {
+    expect run_on([("leap", lines)], floor_cents: 100_000)
+      == CommandResult { stdout, stderr: notice("leap", 55 + 19_723) }
+  })
+}
+
+test "a skipped line's date is missing, whether its run is short or long" with scenarios {
+  lines =
+    "2026-03-02,-9000000\n2026-03-05,12.50\n2026-03-08,-50000\n2026-03-09,oops\n2026-03-10,1000\n"
+  stdout = """
+    account  days  floor $  target $  fees $/day  idle $/day  cost $/day  at floor $/day
+    ops         4     0.00    678.03      8.7516      0.0836      8.8352         17.5000
+
+    """
+  skipped = [2, 4].map(n => "tuner: flows/ops.csv:{n}: skipped: {BadLine.dollars.reason}\n")
+  stderr = skipped.join("") + notice("ops", 5)
+  with_tool(() => {
+    expect run_on([("ops", lines)]) == CommandResult { exit_code: 1, stdout, stderr }
+  })
+}
+
 test "a history may come from a spreadsheet, in any order" with scenarios {
   with_tool(() => {
     write_file("flows/ops.csv", "\u{feff}Date,Cents\r\n2026-03-03,100000\r\n\r\n2026-03-02,-100000")
@@ -197,8 +245,9 @@ data Sample {
 
 type Samples = List<Sample> where it.size <= 4
 
-// Writes an account's history, and returns its days' net flows and the messages that are due.
-fn write_history(file: Str, lines: [Line]) -> (List<money.Flow>, Text) {
+// Writes an account's history, and returns its days' net flows, the messages that are due for its
+// lines, and how many dates are uncounted.
+fn write_history(file: Str, lines: [Line]) -> (List<money.Flow>, Text, Int) {
   var contents = List<u8>(), totals: [Int?; 16] = [none; 16], messages = ""
   for index, line in lines {
     match line {
@@ -222,7 +271,7 @@ fn write_history(file: Str, lines: [Line]) -> (List<money.Flow>, Text) {
   }
 
   write_file(file, contents)
-  var flows = List<money.Flow>()
+  var flows = List<money.Flow>(), uncounted = 0
   for day, total in totals {
     if total is some(cents) {
       flows.push(cents)
@@ -231,10 +280,10 @@ fn write_history(file: Str, lines: [Line]) -> (List<money.Flow>, Text) {
 
     before = totals[..day].find_last_where(other => other is not none) else continue
     ahead = totals[day..].find_where(other => other is not none) else continue
-    if totals[before + 1..day + ahead].size <= 4 { flows.push(0) }
+    if totals[before + 1..day + ahead].size <= 4 { flows.push(0) } else { uncounted += 1 }
   }
 
-  (flows.sorted(), messages)
+  (flows.sorted(), messages, uncounted)
 }
 
 test "each row is what its account would get alone, in the order listed" (
@@ -242,7 +291,7 @@ test "each row is what its account would get alone, in the order listed" (
   rate: u8,
 ) with scenarios {
   with_tool(() => {
-    var listed = List<Account>(), rows = List<Tuning>(), stderr = ""
+    var listed = List<Account>(), rows = List<Tuning>(), stderr = "", exit_code: u8 = 0
     for index, sample in samples {
       name: accounts.Name = ["tax", "ops", "tax 2", "Zürich"][index]
       tiers: accounts.Tiers = [
@@ -254,8 +303,10 @@ test "each row is what its account would get alone, in the order listed" (
       listed.push(account)
 
       lines = sample.lines + sample.lines.last_items(Int(sample.overlap) % 4)
-      (days, messages) = write_history("flows/{name}.csv", lines)
+      (days, messages, uncounted) = write_history("flows/{name}.csv", lines)
       stderr += messages
+      if uncounted > 0 { stderr += notice(name, uncounted) }
+      if not messages.is_empty() or days.is_empty() { exit_code = 1 }
       if Flows.of(days) is some(flows) {
         rows.push(tuning.tune(account, flows, Percent(rate)))
       } else {
@@ -264,7 +315,6 @@ test "each row is what its account would get alone, in the order listed" (
     }
 
     write_file("accounts.json", json.encode(listed))
-    exit_code = if stderr.is_empty() { 0 } else { 1 }
     expect run_command("accounts.json flows --rate {rate}")
       == CommandResult { exit_code, stdout: report.render(rows), stderr }
   })
