@@ -72,7 +72,9 @@ Proved, for every input:
   other, unless it repeats a counted line, or it or the day's total would pass 10^15 cents. A blank
   line or the header changes nothing. Every other line is refused, changes nothing, and has a
   message of its own.
-- Each day of a history is handed to the pricing exactly once.
+- Each date that has a counted line is handed to the pricing exactly once, and so is a 0 for each
+  missing date in a run of one to four between two such dates. No other day is. The dates in longer
+  runs are counted exactly, for the notice.
 - Each account is tuned by its own floor and fees, the history that was read for it, and the rate
   that was given. No two accounts share a name, and a refused accounts file gives no report.
 - If a run that read the accounts exits with 0, no line was skipped, and the table was made from a
@@ -92,6 +94,7 @@ Only tested:
   That a run with valid input succeeds, and that an account with a usable history gets a row.
 - Finding each account's history file, and passing on each of its lines. That a file which fails
   partway, or is a link out of its folder, gives no target. It's the runtime that refuses the link.
-- Printing the table, the wording of messages, and the other exit codes.
+- Printing the table and the notice of uncounted dates, the wording of messages, and the other exit
+  codes.
 
 Overflow is checked at run time. 200 accounts with ten years of history each take a few seconds.

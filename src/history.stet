@@ -127,14 +127,99 @@ pub fn History.add_line(edit self, line: [u8]) {
 // account look safe.
 pub data Gaps { quiet: Size = 0, uncounted: Size = 0 }
 
+// The day numbers of the dates that have a counted line.
+spec fn History.listed(self) -> [Int] { @by_date.keys().map(date => Int(date.day_number())) }
+
+// Whether `day` is missing from a run that has at most four days, with a listed day on each side.
+spec fn is_quiet(listed: [Int], day: Int) -> Bool {
+  not listed.has(day) and any before in listed {
+    any after in listed { before < day < after and after - before - 1 <= 4 }
+  }
+}
+
+spec fn is_uncounted(listed: [Int], day: Int) -> Bool {
+  not listed.has(day)
+    and not is_quiet(listed, day)
+    and listed.any(before => before < day)
+    and listed.any(after => day < after)
+}
+
+// The day numbers of 0000-01-01 and of the day after 9999-12-31.
+const calendar_start = -719_528
+const calendar_end = 2_932_897
+
+spec fn quiet_before(listed: [Int], end: Int) -> Int {
+  range_list(calendar_start, end).count(day => is_quiet(listed, day))
+}
+
+spec fn uncounted_before(listed: [Int], end: Int) -> Int {
+  range_list(calendar_start, end).count(day => is_uncounted(listed, day))
+}
+
+// Nothing is quiet or uncounted up to the first listed day, or after the last.
+proof fn outside_counts(listed: [Int], from: Int, to: Int) {
+  require calendar_start <= from <= to
+  require listed.all(day => day >= to - 1) or listed.all(day => day < from)
+  decreases to - from
+
+  claim quiet_before(listed, to) == quiet_before(listed, from)
+  claim uncounted_before(listed, to) == uncounted_before(listed, from)
+
+  if from < to { outside_counts(listed, from, to - 1) }
+}
+
+// The days between two neighbors are all quiet, or all uncounted.
+proof fn run_counts(listed: [Int], before: Int, after: Int, to: Int) {
+  require calendar_start <= before < to <= after + 1
+  require before < after and listed.has(before) and listed.has(after)
+  require every day in listed { day <= before or after <= day }
+  decreases to - before
+
+  spec passed = min(to, after) - before - 1
+  spec is_short = after - before - 1 <= 4
+  claim quiet_before(listed, to)
+    == quiet_before(listed, before + 1) + if is_short { passed } else { 0 }
+  claim uncounted_before(listed, to)
+    == uncounted_before(listed, before + 1) + if is_short { 0 } else { passed }
+
+  if before + 1 < to { run_counts(listed, before, after, to - 1) }
+}
+
+// No two dates share a day number, so a run's length is never negative.
+proof fn days_are_distinct(history: History) {
+  claim history.listed().all_distinct(day => day)
+
+  prove every date in history.by_date.keys() {
+    time.date_of_epoch_day(date.day_number()) == date
+  } by {
+    time.epoch_day_round_trip(date)
+  }
+}
+
 pub fn History.gaps(self) -> Gaps {
-  days = @by_date.keys().map(date => date.day_number()).sorted()
+  spec listed = @listed()
+  claim result.quiet == quiet_before(listed, calendar_end)
+  claim result.uncounted == uncounted_before(listed, calendar_end)
+
+  days = @by_date.keys().map(date => Int(date.day_number())).sorted()
+  proof days_are_distinct(self)
+  proof permutation_distinct(days, listed, day => day)
+  proof outside_counts(
+    listed,
+    calendar_start,
+    if days.is_empty() { calendar_end } else { days[0] + 1 },
+  )
   var gaps = Gaps {}
   for i in 1..days.size {
+    invariant if days.size > 0 { gaps.quiet == quiet_before(listed, days[i - 1] + 1) }
+    invariant if days.size > 0 { gaps.uncounted == uncounted_before(listed, days[i - 1] + 1) }
+
+    proof run_counts(listed, days[i - 1], days[i], days[i] + 1)
     missing = days[i] - days[i - 1] - 1
     if missing <= max_quiet_run { gaps.quiet += missing } else { gaps.uncounted += missing }
   }
 
+  proof if days.last() is some(last) { outside_counts(listed, last + 1, calendar_end) }
   gaps
 }
 
