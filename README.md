@@ -75,6 +75,8 @@ Proved, for every input:
 - Each date that has a counted line is handed to the pricing exactly once, and so is a 0 for each
   missing date in a run of one to four between two such dates. No other day is. The dates in longer
   runs are counted exactly, for the notice.
+- A line that was counted is remembered, so any later copy of it is refused. Adding a 0 for a date
+  that's already quiet leaves the flows that are priced exactly as they were.
 - Each account is tuned by its own floor and fees, the history that was read for it, and the rate
   that was given. No two accounts share a name, and a refused accounts file gives no report.
 - If a run that read the accounts exits with 0, no line was skipped, and the table was made from a
@@ -92,6 +94,7 @@ Only tested:
   close together. The bound that the search relies on is only tested too.
 - Which mistakes in the accounts file or the command line are refused, and how the rest is read.
   That a run with valid input succeeds, and that an account with a usable history gets a row.
+- That a quiet date's 0 changes nothing when it's written in the middle of a history.
 - Finding each account's history file, and passing on each of its lines. That a file which fails
   partway, or is a link out of its folder, gives no target. It's the runtime that refuses the link.
 - Printing the table and the notice of uncounted dates, the wording of messages, and the other exit

@@ -97,11 +97,18 @@ pub fn History.add(edit self, entry: Entry) {
   claim (fails Problem.repeated) == (old @counted).has(entry)
   claim if succeeds { is_added(old self, entry, self) }
 
+  // Listing a quiet date with 0 changes nothing that's priced.
+  spec lists_quiet_date = entry.flow == 0 and is_quiet((old self).listed(), entry.date.day_number())
+  claim if lists_quiet_date { @flows() == (old self).flows() }
+
   if @counted.has(entry) { fail Problem.repeated }
 
   so_far = @by_date.get(entry.date) else 0
   @by_date[entry.date] = Flow.of(so_far + entry.flow) else fail Problem.day_too_large
   @counted.add(entry)
+  proof if lists_quiet_date {
+    zero_replaces_quiet_day(old self, entry.date.day_number(), self)
+  }
 }
 
 pub fn History.add_line(edit self, line: [u8]) {
@@ -238,4 +245,34 @@ pub fn History.flows(self) -> List<Flow> {
   claim result.is_sorted()
 
   (@by_date.values() + List.filled(@gaps().quiet, Flow(0))).sorted()
+}
+
+// Listing a quiet day splits a short run into shorter ones, so every other day is as quiet as it
+// was.
+proof fn one_less_is_quiet(listed: [Int], day: Int) {
+  require calendar_start <= day < calendar_end and is_quiet(listed, day)
+
+  claim quiet_before(listed + [day], calendar_end) == quiet_before(listed, calendar_end) - 1
+
+  prove every other: Int {
+    is_quiet(listed + [day], other) == (other != day and is_quiet(listed, other))
+  }
+
+  count_differs_at(
+    range_list(calendar_start, calendar_end),
+    day - calendar_start,
+    other => is_quiet(listed, other),
+    other => is_quiet(listed + [day], other),
+  )
+}
+
+proof fn zero_replaces_quiet_day(before: History, day: time.DayNumber, after: History) {
+  require is_quiet(before.listed(), day)
+  require after.listed() == before.listed() + [day]
+  require after.by_date.values() == before.by_date.values() + [0]
+
+  claim after.flows() == before.flows()
+
+  one_less_is_quiet(before.listed(), day)
+  permutation_sorted(after.flows(), before.flows(), (a, b) => a < b)
 }
