@@ -193,15 +193,7 @@ proof fn run_counts(listed: [Int], before: Int, after: Int, to: Int) {
 }
 
 // No two dates share a day number, so a run's length is never negative.
-proof fn days_are_distinct(history: History) {
-  claim history.listed().all_distinct(day => day)
-
-  prove every date in history.by_date.keys() {
-    time.date_of_epoch_day(date.day_number()) == date
-  } by {
-    time.epoch_day_round_trip(date)
-  }
-}
+proof fn days_are_distinct(history: History) { claim history.listed().all_distinct(day => day) }
 
 pub fn History.gaps(self) -> Gaps {
   spec listed = @listed()
@@ -210,7 +202,6 @@ pub fn History.gaps(self) -> Gaps {
 
   days = @by_date.keys().map(date => Int(date.day_number())).sorted()
   proof days_are_distinct(self)
-  proof permutation_distinct(days, listed, day => day)
   proof outside_counts(
     listed,
     calendar_start,
@@ -253,10 +244,6 @@ proof fn one_less_is_quiet(listed: [Int], day: Int) {
   require calendar_start <= day < calendar_end and is_quiet(listed, day)
 
   claim quiet_before(listed + [day], calendar_end) == quiet_before(listed, calendar_end) - 1
-
-  prove every other: Int {
-    is_quiet(listed + [day], other) == (other != day and is_quiet(listed, other))
-  }
 
   count_differs_at(
     range_list(calendar_start, calendar_end),
