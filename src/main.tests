@@ -230,7 +230,14 @@ test "each bad line is reported by number, and changes no target" (
 }
 
 // There are only a few dates, so that lines often share one. They leave short and long runs.
-type Day = Int where 1 <= it <= 4 or it == 9 or it == 15
+table Day   | number: Int {
+  first     | 1
+  second    | 2
+  fourth    | 4
+  ninth     | 9
+  fifteenth | 15
+}
+
 type Line = entry(Day, i32) | bad(BadLine) | blank | header
 type Lines = List<Line> where it.size <= 12
 
@@ -252,11 +259,11 @@ fn write_history(file: Str, lines: [Line]) -> (List<money.Flow>, Text, Int) {
   for index, line in lines {
     match line {
       :entry(day, cents) => {
-        contents.extend("2026-03-{day.zero_pad(2)},{cents}")
+        contents.extend("2026-03-{day.number.zero_pad(2)},{cents}")
         if lines[..index].has(line) {
           messages += "tuner: {file}:{index + 1}: skipped: {repeats}\n"
         } else {
-          totals[day] = (totals[day] else 0) + Int(cents)
+          totals[day.number] = (totals[day.number] else 0) + Int(cents)
         }
       }
       :bad(bad) => {
