@@ -6,15 +6,20 @@ None.
 ## Rules that must always hold
 1. No target is below its account's mandated floor.
 2. A target is a whole number of cents, and rounding never takes it below the floor.
-3. The cost reported at the target is never greater than the cost reported at the floor.
-4. No other target would be noticeably cheaper, even where the cost curve has several dips. That
-   means by more than 0.01% of the cost, plus $0.0002 a day for the report's rounding.
+3. The cost reported at the target is never greater than the cost reported at the floor, which is
+   the raised floor if a limit on overdrafts has raised it.
+4. No other balance that keeps to the mandated floor and to any limit is noticeably cheaper than the
+   target, even where the cost curve has several dips. That means by more than 0.01% of the cost,
+   plus $0.0002 a day for the report's rounding.
 5. A history line that isn't a date and a signed amount of cents is reported and skipped, and
    changes no target.
 6. A mistake in the accounts file, such as a misspelled floor, is refused and never ignored.
 7. Adding at the end of a history a copy of a line that was counted never changes the account's row.
 8. Listing with 0 a date that's already counted as quiet never changes the account's row.
 9. A skipped line leaves the row just as it would be without that line.
+10. No row shows more overdrafts a year than its limit.
+11. A limit never lowers a target or a floor. One that's already met changes none of the row's first
+    nine columns.
 
 ## Other rules
 - Blank lines and a `date,cents` header are passed over without a report, wherever they are.
@@ -35,5 +40,10 @@ None.
 - If the saving over the floor doesn't show in the report's four places, the target is the floor.
 - Floors can't be negative. Names can't be blank, repeated or have a slash.
 - Accounts are reported in the order that they're listed. A history with no account is ignored.
-- If `--rate` is given twice, the last one counts.
+- If `--rate` or `--max-overdrafts` is given twice, the last one counts.
+- A limit is read by its value, as a rate is, so 1.500 and 15e-1 are both 1.50.
+- Overdrafts a year, and what a limit costs a year, are rounded to two places with halves up.
+- The limit columns and the last line are printed even if no account that has a limit gets a row.
+- An account's notice of a short history comes after its other messages. It's given even if the
+  limit was already met, but not if the account gets no target.
 - A history file that's a link out of its folder isn't read, and its account gets no target.
