@@ -9,16 +9,18 @@ fees plus forgone interest are least. No target is below its account's mandated 
     tmp/main example/accounts.json example/flows --rate 4.5
 
 ```
-account   days    floor $   target $  fees $/day  idle $/day  cost $/day  at floor $/day
-payables    12   5,000.00  25,884.61      0.1282      3.1913      3.3195         29.6981
-payroll     12       0.00     810.77      2.9189      0.1000      3.0189         11.6667
-escrow      12  25,000.00  25,000.00      0.0000      3.0822      3.0822          3.0822
+account   days    floor $   target $  fees $/day  idle $/day  cost $/day  at floor $/day  overdrafts/yr
+payables    12   5,000.00  25,884.61      0.1282      3.1913      3.3195         29.6981           1.32
+payroll     12       0.00     810.77      2.9189      0.1000      3.0189         11.6667          30.44
+escrow      12  25,000.00  25,000.00      0.0000      3.0822      3.0822          3.0822           0.00
 ```
 
 `--rate` is what cash earns elsewhere, in percent a year. Amounts go in as cents, and are reported
 in dollars. `cost` is the expected daily cost at the target, which is `fees` plus `idle` interest,
 and `at floor` is the cost of holding the floor instead. The cheapest target may accept some
 overdrafts: here one $35 fee is less than the interest on covering payroll all the time.
+`overdrafts/yr` is 365 times the chance that a day which starts at the target ends below zero. Quiet
+days count as days, and an overdraft counts even if it pays no fee.
 
 **The accounts file** is a JSON list, like [example/accounts.json](example/accounts.json).
 

@@ -13,15 +13,15 @@ const command = "accounts.json flows --rate 3.65"
 const repeats = "repeats the date and amount of an earlier line"
 
 const full_report = """
-  account  days    floor $   target $  fees $/day  idle $/day  cost $/day  at floor $/day
-  ops         2     100.00   1,361.90      0.0026      0.1362      0.1388         17.5100
-  tax         2  50,000.01  50,000.01      0.0000      5.0000      5.0000          5.0000
+  account  days    floor $   target $  fees $/day  idle $/day  cost $/day  at floor $/day  overdrafts/yr
+  ops         2     100.00   1,361.90      0.0026      0.1362      0.1388         17.5100           0.03
+  tax         2  50,000.01  50,000.01      0.0000      5.0000      5.0000          5.0000           0.00
 
   """
 
 const tax_report = """
-  account  days    floor $   target $  fees $/day  idle $/day  cost $/day  at floor $/day
-  tax         2  50,000.01  50,000.01      0.0000      5.0000      5.0000          5.0000
+  account  days    floor $   target $  fees $/day  idle $/day  cost $/day  at floor $/day  overdrafts/yr
+  tax         2  50,000.01  50,000.01      0.0000      5.0000      5.0000          5.0000           0.00
 
   """
 
@@ -46,10 +46,10 @@ test "it reports each target, its cost and the cost at the floor" with scenarios
 test "accounts with different flows and fees are each tuned by their own" with scenarios {
   // This is the example in README.md. Each history leaves out a weekend.
   stdout = """
-    account   days    floor $   target $  fees $/day  idle $/day  cost $/day  at floor $/day
-    payables    12   5,000.00  25,884.61      0.1282      3.1913      3.3195         29.6981
-    payroll     12       0.00     810.77      2.9189      0.1000      3.0189         11.6667
-    escrow      12  25,000.00  25,000.00      0.0000      3.0822      3.0822          3.0822
+    account   days    floor $   target $  fees $/day  idle $/day  cost $/day  at floor $/day  overdrafts/yr
+    payables    12   5,000.00  25,884.61      0.1282      3.1913      3.3195         29.6981           1.32
+    payroll     12       0.00     810.77      2.9189      0.1000      3.0189         11.6667          30.44
+    escrow      12  25,000.00  25,000.00      0.0000      3.0822      3.0822          3.0822           0.00
 
     """
   with_tool(() => {
@@ -94,8 +94,8 @@ test "the lines after some repeats still count" with scenarios {
   overlap = "2026-03-04,-1275025\n2026-03-05,-96040\n2026-03-06,640000\n"
   lines = "2026-03-02,-412550\n2026-03-03,183000\n{overlap}{overlap}2026-03-07,0\n"
   stdout = """
-    account   days  floor $   target $  fees $/day  idle $/day  cost $/day  at floor $/day
-    payables     6     0.00  15,710.35      0.0591      1.9369      1.9960         17.5000
+    account   days  floor $   target $  fees $/day  idle $/day  cost $/day  at floor $/day  overdrafts/yr
+    payables     6     0.00  15,710.35      0.0591      1.9369      1.9960         17.5000           0.62
 
     """
   stderr = [6, 7, 8].map(n => "tuner: flows/payables.csv:{n}: skipped: {repeats}\n").join("")
@@ -107,8 +107,8 @@ test "the lines after some repeats still count" with scenarios {
 test "different amounts on one date are added up with no message" with scenarios {
   lines = "2026-03-02,-50000\n2026-03-02,-70000\n2026-03-03,-50000\n2026-03-02,-120000\n"
   stdout = """
-    account  days  floor $  target $  fees $/day  idle $/day  cost $/day  at floor $/day
-    ops         2     0.00  3,193.35      0.0083      0.3937      0.4020         35.0000
+    account  days  floor $  target $  fees $/day  idle $/day  cost $/day  at floor $/day  overdrafts/yr
+    ops         2     0.00  3,193.35      0.0083      0.3937      0.4020         35.0000           0.09
 
     """
   with_tool(() => { expect run_on([("ops", lines)]) == CommandResult { stdout } })
@@ -118,8 +118,8 @@ test "a repeat is reported even if it's 0, or is written another way" with scena
   lines =
     "2026-03-02,-50000\n2026-03-02,-70000\n2026-03-03,0\n 2026-03-02 , -050000\n2026-03-03,0\n"
   stdout = """
-    account  days  floor $  target $  fees $/day  idle $/day  cost $/day  at floor $/day
-    ops         2     0.00  1,621.09      0.0039      0.1999      0.2038         17.5000
+    account  days  floor $  target $  fees $/day  idle $/day  cost $/day  at floor $/day  overdrafts/yr
+    ops         2     0.00  1,621.09      0.0039      0.1999      0.2038         17.5000           0.04
 
     """
   stderr = [4, 5].map(n => "tuner: flows/ops.csv:{n}: skipped: {repeats}\n").join("")
@@ -133,9 +133,9 @@ test "a weekend that's left out counts as if it were listed with zeros" with sce
   listed =
     "2026-03-05,-61550\n2026-03-06,-18450000\n2026-03-07,0\n2026-03-08,0\n2026-03-09,-42000\n"
   stdout = """
-    account  days  floor $  target $  fees $/day  idle $/day  cost $/day  at floor $/day
-    payroll     5     0.00    827.08      7.0021      0.1020      7.1041         21.0000
-    listed      5     0.00    827.08      7.0021      0.1020      7.1041         21.0000
+    account  days  floor $  target $  fees $/day  idle $/day  cost $/day  at floor $/day  overdrafts/yr
+    payroll     5     0.00    827.08      7.0021      0.1020      7.1041         21.0000          73.02
+    listed      5     0.00    827.08      7.0021      0.1020      7.1041         21.0000          73.02
 
     """
   with_tool(() => {
@@ -151,9 +151,9 @@ test "five missing dates get a notice and still exit with 0, and four get none" 
   four = "2026-04-02,-18450000\n2026-04-07,-42000\n"
   five = "2026-04-02,-18450000\n2026-04-08,-42000\n"
   stdout = """
-    account  days  floor $  target $  fees $/day  idle $/day  cost $/day  at floor $/day
-    four        6     0.00    566.80      5.8347      0.0699      5.9046         11.6667
-    five        2     0.00    579.45     17.5013      0.0714     17.5727         35.0000
+    account  days  floor $  target $  fees $/day  idle $/day  cost $/day  at floor $/day  overdrafts/yr
+    four        6     0.00    566.80      5.8347      0.0699      5.9046         11.6667          60.85
+    five        2     0.00    579.45     17.5013      0.0714     17.5727         35.0000         182.51
 
     """
   with_tool(() => {
@@ -166,8 +166,8 @@ test "an account's long runs share one notice, and a mistyped year adds one day"
   lines =
     "2027-12-31,-300000\n2028-01-03,5000\n2028-02-28,-9000000\n2028-03-01,-20000\n2082-03-02,0\n"
   stdout = """
-    account  days   floor $  target $  fees $/day  idle $/day  cost $/day  at floor $/day
-    leap        8  1,000.00  3,832.92      4.3870      0.4726      4.8596          8.8733
+    account  days   floor $  target $  fees $/day  idle $/day  cost $/day  at floor $/day  overdrafts/yr
+    leap        8  1,000.00  3,832.92      4.3870      0.4726      4.8596          8.8733          45.75
 
     """
   with_tool(() => {
@@ -180,8 +180,8 @@ test "a skipped line's date is missing, whether its run is short or long" with s
   lines =
     "2026-03-02,-9000000\n2026-03-05,12.50\n2026-03-08,-50000\n2026-03-09,oops\n2026-03-10,1000\n"
   stdout = """
-    account  days  floor $  target $  fees $/day  idle $/day  cost $/day  at floor $/day
-    ops         4     0.00    678.03      8.7516      0.0836      8.8352         17.5000
+    account  days  floor $  target $  fees $/day  idle $/day  cost $/day  at floor $/day  overdrafts/yr
+    ops         4     0.00    678.03      8.7516      0.0836      8.8352         17.5000          91.27
 
     """
   skipped = [2, 4].map(n => "tuner: flows/ops.csv:{n}: skipped: {BadLine.dollars.reason}\n")
@@ -421,5 +421,46 @@ test "a reader that goes away ends the tool with 141" with scenarios {
     process = start_command(command)
     process.close_output()
     expect process.wait_for_exit(1m) == 141
+  })
+}
+
+const payroll_days =
+  "2026-03-02,0\n2026-03-03,-42000\n2026-03-06,-61550\n2026-03-11,-38000\n2026-03-13,-18450000\n"
+
+const payables_days = "2026-03-02,-412550\n2026-03-03,183000\n2026-03-04,-1275025\n"
+  + "2026-03-05,-96040\n2026-03-06,640000\n2026-03-07,0\n2026-03-08,-2210000\n"
+
+const flat_fee = `"overdraft":{"tiers":[{"fee_cents":3500}]}`
+const no_fee = `"overdraft":{"tiers":[]}`
+
+// Writes the input files, given each account's name, its other JSON members and its history.
+fn write_accounts(listed: [(Str, Str, Str)]) {
+  var objects = List<Text>()
+  for (name, members, lines) in listed {
+    objects.push("\{\"name\":\"{name}\",{members}}")
+    write_file("flows/{name}.csv", lines)
+  }
+
+  write_file("accounts.json", "[{objects.join(",")}]")
+}
+
+test "an overdraft is counted even if it pays no fee" with scenarios {
+  deep = `"floor_cents":400000,"overdraft":{"tiers":[{"over_cents":5000000,"fee_cents":3500}]}`
+  stdout = """
+    account  days   floor $  target $  fees $/day  idle $/day  cost $/day  at floor $/day  overdrafts/yr
+    payroll    12      0.00    810.77      2.9189      0.1000      3.0189         11.6667          30.44
+    nofee       7      0.00      0.00      0.0000      0.0000      0.0000          0.0000         208.57
+    deep        7  4,000.00  4,000.00      0.0000      0.4932      0.4932          0.4932         136.59
+    inflows     3      0.00      0.00      0.0000      0.0000      0.0000          0.0000           0.00
+
+    """
+  with_tool(() => {
+    write_accounts([
+      ("payroll", flat_fee, payroll_days),
+      ("nofee", no_fee, payables_days),
+      ("deep", deep, payables_days),
+      ("inflows", flat_fee, "2026-03-02,5000\n2026-03-03,0\n2026-03-04,70000\n"),
+    ])
+    expect run_command("accounts.json flows --rate 4.5") == CommandResult { stdout }
   })
 }

@@ -1,4 +1,4 @@
-// What a target balance is expected to cost each day.
+// What a target balance is expected to cost each day, and how often it's overdrawn.
 //
 // The account holds the target overnight, and forgoes interest on it. The next day is like one of
 // the history's, each as likely as another, but its amount varies normally around that day's. The
@@ -6,7 +6,7 @@
 import math { tau }
 import extra/dual { Dual, Elementary }
 import ./accounts { Schedule }
-import ./money { Balance, Cents, Flow, Percent, daily_rate }
+import ./money { Balance, Cents, Flow, Overdrafts, Percent, daily_rate, to_yearly_overdrafts }
 
 // The standard deviation of a day's amount, as a share of it.
 const variation = 0.1
@@ -137,7 +137,17 @@ pub fn Model.point_at(self, target: Balance) -> Point {
   }
 }
 
-// Returns a balance from which no fees are expected. Twice an outflow is ten deviations above it.
+// Counts every day that ends below zero, whether or not it pays a fee.
+pub fn Model.overdrafts_at(self, target: Balance) -> Overdrafts {
+  var expected = 0.0
+  for flow in @flows {
+    if flow < 0 { expected += chance_above(F64(-flow), F64(target)) }
+  }
+
+  to_yearly_overdrafts(expected, @flows.size)
+}
+
+// Returns a balance that's never overdrawn. Twice an outflow is ten deviations above it.
 pub fn Model.safe_balance(self) -> Balance {
   claim every flow in @flows { result >= -2 * flow }
   claim result == 0 or any flow in @flows { result == -2 * flow }

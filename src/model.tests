@@ -124,3 +124,43 @@ test "the bound can't be tighter at the top of a thin tier's bell curve" {
 test "no fees are expected at the safe balance" (model: Model) {
   expect model.cost_at(model.safe_balance()).fees == 0.0
 }
+
+fn overdrafts_of(flows: Flows, target: Balance) -> Overdrafts {
+  Model { flows, overdraft: Schedule { tiers: [] }, rate: 5 }.overdrafts_at(target)
+}
+
+test overdrafts_of {
+  [-1], 0                 => 365
+  [0, 1, 900], 0          => 0  // A day that ends at zero isn't overdrawn.
+  [-100_000], 100_000     => 182.5
+  [-100_000], 110_000     => 57.91  // 15.8655% of a bell curve is over one deviation above.
+  [-100_000, 0, 0, 7], 10 => 91.25
+}
+
+test "overdrafts a year are rounded with halves up" {
+  // There are halves at 8, 40 and 200 days, and some of them have no exact float.
+  for days in 1..=200 {
+    for outflows in 0..=days {
+      flows = List.filled_by(days, day => Flow(if day < outflows { -100 } else { 0 }))
+      expect overdrafts_of(flows, 0).units == (2 * 36_500 * outflows + days) / (2 * days)
+    }
+  }
+}
+
+test "overdrafts a year are the share of each day's bell curve that ends below zero" {
+  flows: Flows = [-100_000, -30_000, 0, 45_000]
+  target = each(0, 10_000, 29_000, 80_000, 100_000, 125_000)
+
+  // A fee of 365 cents for any overdraft comes to as many cents a day as there are in a year.
+  counted = plain_fees(flows, Schedule { tiers: [Tier { fee_cents: 365 }] }, target)
+  expect F64(overdrafts_of(flows, target)).is_near(counted, 0.01)
+}
+
+test "a cent more never overdraws more often, and the safe balance never does" (
+  model: Model,
+  share: u8,
+) {
+  balance = model.safe_balance() * Int(share) / 256
+  expect model.overdrafts_at(balance + 1) <= model.overdrafts_at(balance)
+  expect model.overdrafts_at(model.safe_balance()) == 0
+}

@@ -1,4 +1,4 @@
-// Amounts of money, and rates of interest.
+// Amounts of money, and yearly rates of interest and of overdrafts.
 
 // Costs are worked out in floats, which can't tell one cent from the next much above twice this.
 pub const max_cents = 1_000_000_000_000_000
@@ -16,10 +16,20 @@ pub type Percent = Decimal(6) where 0 <= it <= 10_000
 // A balance to leave in an account, in cents. It may have to be above the largest outflow.
 pub type Balance = Int where 0 <= it <= 2 * max_cents
 
-const days_per_year = 365.0
+const days_per_year = 365
 
 // Returns the share of a balance that a day's interest comes to.
-pub fn daily_rate(yearly: Percent) -> F64 { F64(yearly) / 100.0 / days_per_year }
+pub fn daily_rate(yearly: Percent) -> F64 { F64(yearly) / 100.0 / F64(days_per_year) }
+
+// How many days a year are expected to end below zero, as it's reported and as it's limited.
+pub type Overdrafts = Decimal(2) where 0 <= it <= 365
+
+// Returns the yearly rate of `expected` overdrafts in so many days, with halves rounded up. The
+// division comes last, so that a half such as 365 / 200 is exact.
+pub fn to_yearly_overdrafts(expected: F64, days: Size) -> Overdrafts {
+  hundredths = expected * F64(100 * days_per_year) / F64(days)
+  Overdrafts.units(hundredths.round().to_int() else panic("a day overdraws at most once"))
+}
 
 // A daily cost as it's reported, in dollars. A day's interest is often less than a cent.
 pub type DailyDollars = Decimal(4)

@@ -5,7 +5,7 @@ import ./tuning { Tuning }
 
 const headings: List<Text> = [
   "account", "days", "floor $", "target $", "fees $/day", "idle $/day", "cost $/day",
-  "at floor $/day",
+  "at floor $/day", "overdrafts/yr",
 ]
 
 fn row(tuning: Tuning) -> List<Text> {
@@ -18,6 +18,7 @@ fn row(tuning: Tuning) -> List<Text> {
     tuning.target.idle.text().with_commas(),
     tuning.target.total().text().with_commas(),
     tuning.floor.total().text().with_commas(),
+    tuning.target.overdrafts.text(),
   ]
 }
 

@@ -8,9 +8,9 @@ fn tuning_of(name: accounts.Name, floor_cents: money.Cents) -> Tuning {
 
 test "each account has a row, in dollars" {
   expect render([tuning_of("payables", 10_000), tuning_of("Zürich", 2_000_000_001)]) == """
-    account   days        floor $       target $  fees $/day  idle $/day  cost $/day  at floor $/day
-    payables     2         100.00       1,361.90      0.0026      0.1362      0.1388         17.5100
-    Zürich       2  20,000,000.01  20,000,000.01      0.0000  2,000.0000  2,000.0000      2,000.0000
+    account   days        floor $       target $  fees $/day  idle $/day  cost $/day  at floor $/day  overdrafts/yr
+    payables     2         100.00       1,361.90      0.0026      0.1362      0.1388         17.5100           0.03
+    Zürich       2  20,000,000.01  20,000,000.01      0.0000  2,000.0000  2,000.0000      2,000.0000           0.00
 
     """
 }
@@ -31,8 +31,8 @@ test "as printed, the target keeps to the floor and costs no more" (
 ) {
   printed = render([tuning.tune(Account { ..account, name: "a" }, flows, rate)])
   cells = printed.lines()[1].words().list()
-  [_, floor, target, fees, idle, cost, floor_cost] =
-    cells[1..].map(digits_of) else panic("a row has seven numbers")
+  [_, floor, target, fees, idle, cost, floor_cost, _] =
+    cells[1..].map(digits_of) else panic("a row has eight numbers")
   expect floor == account.floor_cents and target >= floor
   expect cost == fees + idle and cost <= floor_cost
 }

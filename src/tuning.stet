@@ -1,11 +1,11 @@
 // Chooses an account's target, and prices it and the floor as they'll be reported.
 import ./accounts { Account }
 import ./model { Flows, Model }
-import ./money { Balance, DailyDollars, Percent, to_daily_dollars }
+import ./money { Balance, DailyDollars, Overdrafts, Percent, to_daily_dollars }
 import ./search
 
-// A balance and its expected daily cost, rounded for the report.
-pub data Quote { balance: Balance, fees: DailyDollars, idle: DailyDollars }
+// A balance, its expected daily cost and its overdrafts a year, rounded for the report.
+pub data Quote { balance: Balance, fees: DailyDollars, idle: DailyDollars, overdrafts: Overdrafts }
 
 // The total is made from the rounded parts, so that the report's columns add up.
 pub fn Quote.total(self) -> DailyDollars { @fees + @idle }
@@ -20,10 +20,15 @@ pub type Tuning {
   claim @target.fees + @target.idle <= @floor.fees + @floor.idle
 
 fn quote(model: Model, balance: Balance) -> Quote {
-  claim result.balance == balance
+  claim result.balance == balance and result.overdrafts == model.overdrafts_at(balance)
 
   cost = model.cost_at(balance)
-  Quote { balance, fees: to_daily_dollars(cost.fees), idle: to_daily_dollars(cost.idle) }
+  Quote {
+    balance,
+    fees: to_daily_dollars(cost.fees),
+    idle: to_daily_dollars(cost.idle),
+    overdrafts: model.overdrafts_at(balance),
+  }
 }
 
 pub fn tune(account: Account, flows: Flows, rate: Percent) -> Tuning {

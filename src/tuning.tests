@@ -9,10 +9,10 @@ fn account_with(floor_cents: Cents, fee_cents: Cents, interest_percent: Percent 
 test "the target and the floor are both priced" {
   // The floor pays $35 on one day in two, and forgoes 0.01% of $100 a day.
   tuning = tune(account_with(10_000, 3500), [-100_000, 100_000], 3.65)
-  expect tuning.floor == Quote { balance: 10_000, fees: 17.5, idle: 0.01 }
+  expect tuning.floor == Quote { balance: 10_000, fees: 17.5, idle: 0.01, overdrafts: 182.5 }
 
   // The slope is 0 where the normal density is 1/1750, which is 3.61896 deviations out.
-  expect tuning.target == Quote { balance: 136_190, fees: 0.0026, idle: 0.1362 }
+  expect tuning.target == Quote { balance: 136_190, fees: 0.0026, idle: 0.1362, overdrafts: 0.03 }
 }
 
 test "a cost is rounded to the nearest hundredth of a cent" (units: u32) {

@@ -22,8 +22,8 @@ mkdir flows
 echo '[{"name":"ops","floor_cents":10000,"overdraft":{"tiers":[{"fee_cents":3500}]}}]' > accounts.json
 printf '2026-03-02,-100000\n2026-03-03,100000\n' > flows/ops.csv
 cat > expected <<'END'
-account  days  floor $  target $  fees $/day  idle $/day  cost $/day  at floor $/day
-ops         2   100.00  1,361.90      0.0026      0.1362      0.1388         17.5100
+account  days  floor $  target $  fees $/day  idle $/day  cost $/day  at floor $/day  overdrafts/yr
+ops         2   100.00  1,361.90      0.0026      0.1362      0.1388         17.5100           0.03
 END
 expect_exit 0 "$PROGRAM" accounts.json flows --rate 3.65
 diff expected out
