@@ -28,6 +28,7 @@ days count as days, and an overdraft counts even if it pays no fee.
 |-|-|
 | `name` | The account's history is the file NAME.csv in the folder that you give. |
 | `floor_cents` | The mandated minimum balance. It's 0 if left out. |
+| `max_overdrafts_per_year` | A limit on `overdrafts/yr`, from 0 to 365 with up to two decimal places. Null counts as left out. |
 | `overdraft.tiers` | A list of `fee_cents` and `over_cents` (0 if left out), in rising order of `over_cents`. A day that ends overdrawn by more than `over_cents` pays that fee, for the deepest such tier only. |
 | `overdraft.interest_percent` | Yearly interest on the whole overdraft. It's 0 if left out. |
 

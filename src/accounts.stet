@@ -1,6 +1,6 @@
-// The accounts file, which has each account's floor and overdraft fee schedule.
+// The accounts file, which has each account's floor, fee schedule and limit on overdrafts.
 import json { Json }
-import ./money { Cents, Percent }
+import ./money { Cents, Overdrafts, Percent }
 
 // An account's name also names its history file.
 pub type Name = Text where not it.is_blank(), "can't be blank", not it.has('/'), "can't have a /"
@@ -14,7 +14,12 @@ pub type Tiers = List<Tier> where is_rising(it), "must be in rising order of ove
 // whole overdraft.
 pub data Schedule { tiers: Tiers, interest_percent: Percent = 0 }
 
-pub data Account { name: Name, floor_cents: Cents = 0, overdraft: Schedule }
+pub data Account {
+  name: Name,
+  floor_cents: Cents = 0,
+  max_overdrafts_per_year: Overdrafts? = none,
+  overdraft: Schedule,
+}
 
 Account is Json
 
@@ -22,6 +27,14 @@ pub data Invalid { reason: Text }
 
 fn is_rising(tiers: [Tier]) -> Bool {
   every i in 1..tiers.size { tiers[i - 1].over_cents < tiers[i].over_cents }
+}
+
+// The JSON reader takes a Decimal in quotes too, but a limit has to be a number.
+fn refuse_quoted_limits(file: [u8]) {
+  for account in json.parse(file).root().items() {
+    limit = account.at("max_overdrafts_per_year")
+    if limit.value() is :text(_) { fail limit.error("must be a number, without quotes") }
+  }
 }
 
 pub fn parse(file: [u8]) -> List<Account> {
@@ -39,6 +52,7 @@ pub fn parse(file: [u8]) -> List<Account> {
 
   // Strict, because a misspelled floor would otherwise be read as no floor.
   accounts = json.decode_strict<List<Account>>(file) catch e { fail Invalid { reason: "{e}" } }
+  refuse_quoted_limits(file) catch e { fail Invalid { reason: "{e}" } }
 
   var names = Set<Text>()
   for account in accounts {

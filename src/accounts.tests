@@ -68,3 +68,27 @@ test "two accounts can't share a name" {
   account = `{"name":"a","overdraft":{"tiers":[]}}`
   expect refusal("[{account},{account}]") == "two accounts are named a"
 }
+
+fn limit_in(value: Str) -> Overdrafts? {
+  parse(account_with("\"max_overdrafts_per_year\":{value}"))[0].max_overdrafts_per_year
+}
+
+test "a limit is read exactly" (limit: Overdrafts) { expect limit_in(limit.text()) == limit }
+
+test "a limit is read by its value, and null counts as left out" {
+  expect limit_in("0") == 0 and limit_in("365") == 365 and limit_in("null") is none
+  expect limit_in(each("1.5", "1.500", "15e-1")) == 1.5
+}
+
+test "a limit that isn't a number from 0 to 365 with up to two places is refused" {
+  value = each("-0.01", "365.01", "1.005", "1e-400", "1e400", `"1"`, `""`, "false", "[1]")
+  expect refusal(account_with("\"max_overdrafts_per_year\":{value}"))
+    .contains("max_overdrafts_per_year")
+}
+
+test "a limit that's misspelled, repeated or misplaced is refused" {
+  limit = `"max_overdrafts_per_year":1`
+  expect refusal(account_with(`"max_overdrafts":1`)).contains("max_overdrafts")
+  expect refusal(account_with("{limit},{limit}")).contains("max_overdrafts_per_year")
+  expect refusal(schedule_with("\"tiers\":[],{limit}")).contains("isn't allowed here")
+}

@@ -97,8 +97,12 @@ fn Run.tune(edit self, account: Account, histories: Path, rate: Percent) {
 
 spec fn is_row_for(row: Tuning, account: Account) -> Bool {
   row.name == account.name
-    and row.floor.balance == account.floor_cents
+    and row.floor.balance >= account.floor_cents
     and row.target.balance >= account.floor_cents
+    and match account.max_overdrafts_per_year {
+      some(most) => row.limit?.most == most and row.target.overdrafts <= most
+      none => row.limit is none and row.floor.balance == account.floor_cents
+    }
 }
 
 spec fn has_row_for_each(rows: [Tuning], listed: [Account]) -> Bool {
@@ -106,7 +110,7 @@ spec fn has_row_for_each(rows: [Tuning], listed: [Account]) -> Bool {
 }
 
 fn main() -> u8 {
-  // Every row keeps to the floor that the accounts file gives for its name.
+  // Every row keeps to the floor and the limit that the accounts file gives for its name.
   claim before report.render(rows) {
     last accounts.parse returned parsed and every row in rows {
       any account in parsed { is_row_for(row, account) }

@@ -24,15 +24,21 @@ fn digits_of(cell: Str) -> Int {
   cell.replace(",", "").replace(".", "").to_int() else panic("that cell holds a number")
 }
 
-test "as printed, the target keeps to the floor and costs no more" (
+test "as printed, the target keeps to the floor and the limit, and costs no more" (
   account: Account,
   flows: model.Flows,
   rate: money.Percent,
 ) {
   printed = render([tuning.tune(Account { ..account, name: "a" }, flows, rate)])
   cells = printed.lines()[1].words().list()
-  [_, floor, target, fees, idle, cost, floor_cost, _] =
+  [_, floor, target, fees, idle, cost, floor_cost, overdrafts] =
     cells[1..].map(digits_of) else panic("a row has eight numbers")
-  expect floor == account.floor_cents and target >= floor
+  if account.max_overdrafts_per_year is some(limit) {
+    expect floor >= account.floor_cents and overdrafts <= limit.units
+  } else {
+    expect floor == account.floor_cents
+  }
+
+  expect target >= floor
   expect cost == fees + idle and cost <= floor_cost
 }

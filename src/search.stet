@@ -1,4 +1,4 @@
-// Finds the cheapest target.
+// Finds the cheapest target, and the least balance that meets a limit on overdrafts.
 //
 // The cost curve can dip once past each cluster of outflows, such as rent and payroll, so following
 // the slope from one start could end in the wrong dip. The search walks up from the floor, and
@@ -7,7 +7,7 @@
 //
 // It only ever visits whole cents at or above the floor, so its answer needs no rounding.
 import ./model { Model, Point }
-import ./money { Balance }
+import ./money { Balance, Overdrafts }
 
 // The walk's stride is this fraction of the target. It's chosen for speed, since the bound finds
 // what the walk steps over.
@@ -114,4 +114,22 @@ pub fn cheapest_target(model: Model, floor: Balance) -> Balance {
   }
 
   best.target
+}
+
+// Returns the least balance that meets `limit`, given one that doesn't. More cash never overdraws
+// more often, so halving finds it.
+pub fn least_balance_within(model: Model, limit: Overdrafts, too_low: Balance) -> Balance {
+  require model.overdrafts_at(too_low) > limit
+
+  claim too_low < result <= model.safe_balance()
+  claim model.overdrafts_at(result) <= limit < model.overdrafts_at(result - 1)
+  claim terminates
+
+  var low = too_low, high = model.safe_balance()
+  while high - low >= 2 {
+    middle = (low + high) / 2
+    if model.overdrafts_at(middle) <= limit { high = middle } else { low = middle }
+  }
+
+  high
 }

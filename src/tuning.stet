@@ -10,14 +10,22 @@ pub data Quote { balance: Balance, fees: DailyDollars, idle: DailyDollars, overd
 // The total is made from the rounded parts, so that the report's columns add up.
 pub fn Quote.total(self) -> DailyDollars { @fees + @idle }
 
+// The most overdrafts a year that an account may have, and the target that it would get otherwise.
+pub data Limit { most: Overdrafts, unlimited: Quote }
+
+// `floor` is the mandated one, unless the limit has raised it.
 pub type Tuning {
   pub readonly name: Text,
   pub readonly days: Size,
   pub readonly floor: Quote,
   pub readonly target: Quote,
+  pub readonly limit: Limit?,
 }
   claim @target.balance >= @floor.balance
   claim @target.fees + @target.idle <= @floor.fees + @floor.idle
+  claim if @limit is some(limit) {
+    @target.overdrafts <= limit.most and @target.balance >= limit.unlimited.balance
+  }
 
 fn quote(model: Model, balance: Balance) -> Quote {
   claim result.balance == balance and result.overdrafts == model.overdrafts_at(balance)
@@ -31,26 +39,62 @@ fn quote(model: Model, balance: Balance) -> Quote {
   }
 }
 
+// Tunes an account as if `least` were its mandated floor, and it had no limit.
+fn tune_from(name: Str, model: Model, least: Balance) -> Tuning {
+  claim result.name == name and result.days == model.flows.size and result.limit is none
+
+  // Both costs are the model's own, so neither is adjusted to make the target look better.
+  claim result.floor == quote(model, least)
+  claim result.target == quote(model, result.target.balance)
+
+  // What the search found is kept if it saves anything that shows, and otherwise the floor is.
+  spec found = quote(model, search.cheapest_target(model, least))
+  claim result.target == found or result.target == result.floor
+  claim result.target.total() <= found.total()
+  claim result.target == result.floor or result.target.total() < result.floor.total()
+
+  floor = quote(model, least)
+  cheapest = quote(model, search.cheapest_target(model, least))
+
+  // These are compared after rounding, which can undo a tiny saving.
+  target = if cheapest.total() < floor.total() { cheapest } else { floor }
+  Tuning { name, days: model.flows.size, floor, target, limit: none }
+}
+
 pub fn tune(account: Account, flows: Flows, rate: Percent) -> Tuning {
   spec given = Model { flows, overdraft: account.overdraft, rate }
   claim result.name == account.name and result.days == flows.size
   claim result.target.balance >= account.floor_cents
 
-  // Both costs are the model's own, so neither is adjusted to make the target look better.
-  claim result.floor == quote(given, account.floor_cents)
-  claim result.target == quote(given, result.target.balance)
+  // The account is tuned just as if the floor that's shown were its mandated one.
+  spec from_floor = tune_from(account.name, given, result.floor.balance)
+  claim result.floor == from_floor.floor and result.target == from_floor.target
 
-  // What the search found is kept if it saves anything that shows, and otherwise the floor is.
-  spec found = quote(given, search.cheapest_target(given, account.floor_cents))
-  claim result.target == found or result.target == result.floor
-  claim result.target.total() <= found.total()
-  claim result.target == result.floor or result.target.total() < result.floor.total()
+  // That is the mandated one, unless the target that it gives is over the limit. Then it's a
+  // balance that meets the limit, where a cent less wouldn't.
+  spec without_limit = tune_from(account.name, given, account.floor_cents)
+  claim if account.max_overdrafts_per_year is some(most)
+      and without_limit.target.overdrafts > most {
+    result.floor.overdrafts <= most < given.overdrafts_at(result.floor.balance - 1)
+  } else {
+    result.floor == without_limit.floor and result.target == without_limit.target
+  }
+
+  claim result.limit
+    == account.max_overdrafts_per_year.map(most => Limit { most, unlimited: without_limit.target })
+
+  // A limit never lowers a target or a floor.
+  claim result.target.balance >= without_limit.target.balance
+  claim result.floor.balance >= account.floor_cents
 
   model = Model { flows, overdraft: account.overdraft, rate }
-  floor = quote(model, account.floor_cents)
-  cheapest = quote(model, search.cheapest_target(model, account.floor_cents))
+  unlimited = tune_from(account.name, model, account.floor_cents)
+  most = account.max_overdrafts_per_year else return unlimited
+  limit = Limit { most, unlimited: unlimited.target }
+  if unlimited.target.overdrafts <= most { return Tuning { ..unlimited, limit } }
 
-  // These are compared after rounding, which can undo a tiny saving.
-  target = if cheapest.total() < floor.total() { cheapest } else { floor }
-  Tuning { name: account.name, days: flows.size, floor, target }
+  raised_floor = search.least_balance_within(model, most, unlimited.target.balance)
+  limited = tune_from(account.name, model, raised_floor)
+  if limited.target.overdrafts > most { panic("more cash never overdraws more often") }
+  Tuning { ..limited, limit }
 }

@@ -1,5 +1,7 @@
+import random
 import ./accounts { Schedule, Tier }
-import ./money { Cents, max_cents }
+import ./bounds { balance_under, noticeable }
+import ./money { Cents, Flow, max_cents }
 
 fn account_with(floor_cents: Cents, fee_cents: Cents, interest_percent: Percent = 0) -> Account {
   overdraft = Schedule { tiers: [Tier { fee_cents }], interest_percent }
@@ -39,4 +41,82 @@ test "any account can be tuned, and no cost is negative" (
 ) {
   tuning = tune(account, flows, rate)
   expect [tuning.floor, tuning.target].all(priced => priced.fees >= 0 and priced.idle >= 0)
+}
+
+fn limited_to(most: Overdrafts?, account: Account) -> Account {
+  Account { ..account, max_overdrafts_per_year: most }
+}
+
+test "a limit that's just met changes nothing, and a hundredth less raises the floor" {
+  account = account_with(10_000, 3500)
+  met = tune(limited_to(0.03, account), [-100_000, 100_000], 3.65)
+  expect met.floor.balance == 10_000 and met.target.balance == 136_190
+
+  // 0.025 overdrafts a year round up to 0.03. They're 3.63875 deviations out.
+  raised = tune(limited_to(0.02, account), [-100_000, 100_000], 3.65)
+  expect raised.floor.balance == 136_388 and raised.target == raised.floor
+}
+
+test "a limit of 0 can be met at the smallest and the largest outflows" {
+  never_overdrawn = limited_to(0, account_with(0, 0))
+  expect tune(never_overdrawn, [-1], 10_000).target.balance == 2
+
+  // This floor is higher than any that can be mandated.
+  largest = tune(never_overdrawn, [-max_cents], 10_000)
+  expect largest.floor.balance > max_cents and largest.target.overdrafts == 0
+}
+
+// The fees and rates are of a size to compete, and most limits are tight enough to matter.
+fn sample(seed: u64, scale: Int) -> (Account, Flows, Percent) {
+  var rng = random.new(seed), flows = List<Flow>()
+  for _ in 0..=rng.below(8) {
+    flows.push((20 - rng.below(1 << (3 + rng.below(9)))) * scale)
+  }
+
+  account = account_with(rng.below(2) * rng.below(300) * scale, rng.below(60) * scale)
+  most = Overdrafts.units(rng.below(1 << rng.below(16)))
+  (limited_to(most, account), flows, Percent(rng.below(1000)))
+}
+
+test "a limit raises the floor to the first cent that meets it, and only if it has to" (seed: u64) {
+  (account, flows, rate) = sample(seed, 1)
+  model = Model { flows, overdraft: account.overdraft, rate }
+  most = account.max_overdrafts_per_year else panic("a sample has a limit")
+  unlimited = tune(limited_to(none, account), flows, rate)
+
+  var floor_cents = account.floor_cents
+  if unlimited.target.overdrafts > most {
+    floor_cents = 0
+    while model.overdrafts_at(floor_cents) > most { floor_cents += 1 }
+  }
+
+  mandated = tune(limited_to(none, Account { ..account, floor_cents }), flows, rate)
+  tuning = tune(account, flows, rate)
+  expect tuning.floor == mandated.floor and tuning.target == mandated.target
+  expect tuning.limit == Limit { most, unlimited: unlimited.target }
+}
+
+// The cost that a balance has to be under to be noticeably cheaper, by rule 4 of NOTES.md.
+fn noticeably_under(model: Model, target: Quote) -> F64 {
+  model.cost_at(target.balance).total() * (1.0 - noticeable) - 0.02
+}
+
+test "no cent that keeps to the floor and the limit is noticeably cheaper" (seed: u64) {
+  (account, flows, rate) = sample(seed, 1)
+  model = Model { flows, overdraft: account.overdraft, rate }
+  most = account.max_overdrafts_per_year else panic("a sample has a limit")
+  least_cost = noticeably_under(model, tune(account, flows, rate).target)
+  for balance in account.floor_cents..5000 {
+    expect model.overdrafts_at(balance) > most or model.cost_at(balance).total() >= least_cost
+  }
+}
+
+test "nor is one at any scale" (seed: u64) {
+  (account, flows, rate) = sample(seed, 10.pow(random.new(seed).between(1, 11)))
+  model = Model { flows, overdraft: account.overdraft, rate }
+  most = account.max_overdrafts_per_year else panic("a sample has a limit")
+  tuning = tune(account, flows, rate)
+  least = tuning.floor.balance
+  expect least == account.floor_cents or model.overdrafts_at(least - 1) > most
+  expect balance_under(model, least, noticeably_under(model, tuning.target)) is none
 }
