@@ -111,7 +111,7 @@ spec fn has_row_for_each(rows: [Tuning], listed: [Account]) -> Bool {
 
 fn main() -> u8 {
   // Every row keeps to the floor and the limit that the accounts file gives for its name.
-  claim before report.render(rows) {
+  claim before report.render(rows, _) {
     last accounts.parse returned parsed and every row in rows {
       any account in parsed { is_row_for(row, account) }
     }
@@ -128,7 +128,7 @@ fn main() -> u8 {
   claim if result == 0 { History.add_line never failed }
   claim if result == 0 {
     after accounts.parse(_) returned parsed {
-      last report.render(rows) returned _ and has_row_for_each(rows, parsed)
+      last report.render(rows, _) returned _ and has_row_for_each(rows, parsed)
     }
   }
 
@@ -149,7 +149,8 @@ fn main() -> u8 {
     run.tune(account, options.histories.path(), options.rate)
   }
 
-  io.with_stdout(print => print(report.render(run.tunings))) catch e {
+  has_limits = listed.any(account => account.max_overdrafts_per_year is not none)
+  io.with_stdout(print => print(report.render(run.tunings, has_limits))) catch e {
     complain("the report is incomplete: {e.unquoted()}")
     return exit_output_lost
   }

@@ -1,6 +1,7 @@
 // These tests run the real main on a simulated machine.
 import file_details
 import json
+import time
 import server/scenarios { CommandResult, run_command, start_command, write_file }
 import ./accounts { Schedule, Tier }
 
@@ -323,7 +324,7 @@ test "each row is what its account would get alone, in the order listed" (
 
     write_file("accounts.json", json.encode(listed))
     expect run_command("accounts.json flows --rate {rate}")
-      == CommandResult { exit_code, stdout: report.render(rows), stderr }
+      == CommandResult { exit_code, stdout: report.render(rows, false), stderr }
   })
 }
 
@@ -462,5 +463,88 @@ test "an overdraft is counted even if it pays no fee" with scenarios {
       ("inflows", flat_fee, "2026-03-02,5000\n2026-03-03,0\n2026-03-04,70000\n"),
     ])
     expect run_command("accounts.json flows --rate 4.5") == CommandResult { stdout }
+  })
+}
+
+fn limited_to(limit: Str) -> Text { "\"max_overdrafts_per_year\":{limit},{flat_fee}" }
+
+test "a limit that isn't met raises the floor, and the report says what it costs" with scenarios {
+  tiers = `[{"fee_cents":3500},{"over_cents":1000000,"fee_cents":15000}]`
+  payables = `"floor_cents":500000,"overdraft":{"interest_percent":18,"tiers":` + tiers + "}"
+  stdout = """
+    account   days     floor $    target $  fees $/day  idle $/day  cost $/day  at floor $/day  overdrafts/yr  limit  unlimited $  limit $/yr
+    payroll     12  218,408.63  218,408.63      0.0964     26.9271     27.0235         27.0235           1.00   1.00       810.77    8,761.68
+    payables     7    5,000.00   26,524.16      0.1146      3.2701      3.3847         29.5080           1.18      -            -           -
+    slack       12        0.00      810.77      2.9189      0.1000      3.0189         11.6667          30.44  31.00       810.77        0.00
+    exact       12        0.00      810.77      2.9189      0.1000      3.0189         11.6667          30.44  30.44       810.77        0.00
+
+    Limits hold $217,597.86 more, and cost $8,761.68 a year.
+
+    """
+  with_tool(() => {
+    write_accounts([
+      ("payroll", limited_to("1"), payroll_days),
+      ("payables", payables, payables_days),
+      ("slack", limited_to("31"), payroll_days),
+      ("exact", limited_to("30.44"), payroll_days),
+    ])
+    expect run_command("accounts.json flows --rate 4.5") == CommandResult { stdout }
+  })
+}
+
+test "the target is above the raised floor if that's cheaper" with scenarios {
+  var lines = "2026-03-02,-50000\n2026-03-03,-3000000\n2026-03-04,-3000000\n2026-03-05,-20000000\n"
+  for day in 6..=28 { lines += "2026-03-{day.zero_pad(2)},1000\n" }
+  stdout = """
+    account  days     floor $    target $  fees $/day  idle $/day  cost $/day  at floor $/day  overdrafts/yr  limit  unlimited $  limit $/yr
+    dips       27   29,163.82   34,302.34      1.4927      4.2291      5.7218          6.4727          15.57  30.00       648.82      639.12
+    tight      27  210,703.75  210,703.75      0.3840     25.9772     26.3612         26.3612           4.00   4.00       648.82    8,172.50
+
+    Limits hold $243,708.45 more, and cost $8,811.62 a year.
+
+    """
+  with_tool(() => {
+    write_accounts([("dips", limited_to("30"), lines), ("tight", limited_to("4"), lines)])
+    expect run_command("accounts.json flows --rate 4.5") == CommandResult { stdout }
+  })
+}
+
+// Returns the date that's so many days after 2026-03-02.
+fn date_after(days: Int) -> time.Date {
+  time.Date.of(2026, 3, 2)?.plus_days(days) else panic("that's within the calendar")
+}
+
+test "the limit columns are shown even if the only limited account has no row" with scenarios {
+  var lines = ""
+  for i in 0..36 {
+    lines += "{date_after(5 * i)},{if i % 12 == 3 { -9_000_000 } else { -20_000 - 900 * i }}\n"
+  }
+
+  stdout = """
+    account  days  floor $  target $  fees $/day  idle $/day  cost $/day  at floor $/day  overdrafts/yr  limit  unlimited $  limit $/yr
+    ops       176     0.00    646.58      0.5986      0.0797      0.6783          7.1591           6.24      -            -           -
+
+    Limits hold $0.00 more, and cost $0.00 a year.
+
+    """
+  stderr = "tuner: no target for lost: flows/lost.csv: no such file or folder\n"
+    + "tuner: flows/ops.csv:37: skipped: {BadLine.dollars.reason}\n"
+  with_tool(() => {
+    write_accounts([("lost", limited_to("1"), ""), ("ops", flat_fee, lines + "2026-08-28,oops\n")])
+    scenarios.remove_file("flows/lost.csv")
+    expect run_command("accounts.json flows --rate 4.5")
+      == CommandResult { exit_code: 1, stdout, stderr }
+  })
+}
+
+test "a limit of null changes nothing, and one with three places stops the run" with scenarios {
+  with_tool(() => {
+    write_file("accounts.json", accounts_file.replace(flat_fee, limited_to("null")))
+    expect run_command(command) == CommandResult { stdout: full_report }
+
+    write_accounts([("payroll", limited_to("1.005"), payroll_days)])
+    stderr = `tuner: accounts.json: "[0].max_overdrafts_per_year": `
+      + "must have at most 2 digits after the point\n"
+    expect run_command(command) == CommandResult { exit_code: 2, stderr }
   })
 }

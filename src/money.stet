@@ -38,6 +38,18 @@ pub fn to_daily_dollars(cents: F64) -> DailyDollars {
   DailyDollars.units((cents * 100.0).round().to_int() else panic("the inputs' limits bound a cost"))
 }
 
-type Dollars = Decimal(2)
+// Returns what a daily cost comes to in a year, in cents, with halves rounded up.
+pub fn to_yearly_cents(daily: DailyDollars) -> Int {
+  require daily >= 0
 
-pub fn dollars_text(cents: Balance) -> Text { Dollars.units(cents).text().with_commas() }
+  claim result == (365 * daily.units + 50) / 100
+
+  daily.units.mul_div(days_per_year, 100, :half_up) else panic("the inputs' limits bound a cost")
+}
+
+// Takes an i128, since a sum over many accounts may not fit in an Int.
+pub fn dollars_text(cents: i128) -> Text {
+  require cents >= 0
+
+  "{cents / 100}.{Int(cents % 100).zero_pad(2)}".with_commas()
+}

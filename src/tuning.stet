@@ -1,7 +1,7 @@
 // Chooses an account's target, and prices it and the floor as they'll be reported.
 import ./accounts { Account }
 import ./model { Flows, Model }
-import ./money { Balance, DailyDollars, Overdrafts, Percent, to_daily_dollars }
+import ./money { Balance, DailyDollars, Overdrafts, Percent, to_daily_dollars, to_yearly_cents }
 import ./search
 
 // A balance, its expected daily cost and its overdrafts a year, rounded for the report.
@@ -12,6 +12,15 @@ pub fn Quote.total(self) -> DailyDollars { @fees + @idle }
 
 // The most overdrafts a year that an account may have, and the target that it would get otherwise.
 pub data Limit { most: Overdrafts, unlimited: Quote }
+
+// Returns what the limit costs a year in cents, given the target that it led to. Rounding can make
+// that target look a little cheaper than the unlimited one, which isn't a saving.
+pub fn Limit.yearly_cost(self, target: Quote) -> Int {
+  spec rise = target.total().units - @unlimited.total().units
+  claim if rise <= 0 { result == 0 } else { -50 < 100 * result - 365 * rise <= 50 }
+
+  to_yearly_cents(max(target.total() - @unlimited.total(), 0))
+}
 
 // `floor` is the mandated one, unless the limit has raised it.
 pub type Tuning {

@@ -120,3 +120,23 @@ test "nor is one at any scale" (seed: u64) {
   expect least == account.floor_cents or model.overdrafts_at(least - 1) > most
   expect balance_under(model, least, noticeably_under(model, tuning.target)) is none
 }
+
+// Returns the cents a year that a limit costs, if it takes the daily cost from $1 to `cost`.
+fn yearly_cost_of(cost: DailyDollars) -> Int {
+  unlimited = Quote { balance: 100, fees: 0.75, idle: 0.25, overdrafts: 2 }
+  Limit { most: 1, unlimited }.yearly_cost(Quote {
+    balance: 200,
+    fees: 0,
+    idle: cost,
+    overdrafts: 1,
+  })
+}
+
+test yearly_cost_of {
+  0.9999 => 0
+  1.0000 => 0
+  1.0001 => 4
+  1.0002 => 7
+  1.0010 => 37  // This is 36.5 cents.
+  2.0000 => 36_500
+}
