@@ -23,6 +23,17 @@ pub data Account {
 
 Account is Json
 
+// Returns the account with `limit` if it has none. Its own wins, even if that's looser.
+pub fn Account.with_default_limit(self, limit: Overdrafts?) -> Account {
+  claim if @max_overdrafts_per_year is none {
+    result == Account { ..self, max_overdrafts_per_year: limit }
+  } else {
+    result == self
+  }
+
+  Account { ..self, max_overdrafts_per_year: @max_overdrafts_per_year else limit }
+}
+
 pub data Invalid { reason: Text }
 
 fn is_rising(tiers: [Tier]) -> Bool {

@@ -1,4 +1,4 @@
-// tuner ACCOUNTS HISTORIES --rate PERCENT
+// tuner ACCOUNTS HISTORIES --rate PERCENT [--max-overdrafts N]
 //
 // Reads the files and prints the report. No other module reaches the outside world.
 import cli
@@ -7,7 +7,7 @@ import system
 import ./accounts { Account }
 import ./history { History, Problem }
 import ./model { Flows }
-import ./money { Percent }
+import ./money { Overdrafts, Percent }
 import ./report
 import ./tuning { Tuning }
 
@@ -17,11 +17,15 @@ import ./tuning { Tuning }
 data Options {
   accounts: cli.File,
   histories: cli.File,
-  rate: Percent,  // what cash earns elsewhere, in percent a year
+  rate: Percent,                // what cash earns elsewhere, in percent a year
+  max_overdrafts: Overdrafts?,  // the most overdrafts a year, for each account with no limit
 }
 
 Options is cli.Cli {
-  accounts as "ACCOUNTS", histories as "HISTORIES", rate as "--rate PERCENT"
+  accounts as "ACCOUNTS",
+  histories as "HISTORIES",
+  rate as "--rate PERCENT",
+  max_overdrafts as "--max-overdrafts N"
 }
 
 const exit_incomplete: u8 = 1
@@ -95,26 +99,30 @@ fn Run.tune(edit self, account: Account, histories: Path, rate: Percent) {
   @tunings.push(tuning.tune(account, flows, rate))
 }
 
-spec fn is_row_for(row: Tuning, account: Account) -> Bool {
+spec fn is_row_for(row: Tuning, account: Account, default_limit: Overdrafts?) -> Bool {
   row.name == account.name
     and row.floor.balance >= account.floor_cents
     and row.target.balance >= account.floor_cents
-    and match account.max_overdrafts_per_year {
+    and match (account.max_overdrafts_per_year else default_limit) {
       some(most) => row.limit?.most == most and row.target.overdrafts <= most
       none => row.limit is none and row.floor.balance == account.floor_cents
     }
 }
 
-spec fn has_row_for_each(rows: [Tuning], listed: [Account]) -> Bool {
-  rows.size == listed.size and every i in 0..rows.size { is_row_for(rows[i], listed[i]) }
+spec fn has_row_for_each(rows: [Tuning], listed: [Account], default_limit: Overdrafts?) -> Bool {
+  rows.size == listed.size
+    and every i in 0..rows.size { is_row_for(rows[i], listed[i], default_limit) }
 }
 
 fn main() -> u8 {
-  // Every row keeps to the floor and the limit that the accounts file gives for its name.
+  // Every row keeps to the floor that the accounts file gives for its name, and to the limit that
+  // the file gives, or else the command line.
   claim before report.render(rows, _) {
-    last accounts.parse returned parsed and every row in rows {
-      any account in parsed { is_row_for(row, account) }
-    }
+    last cli.read<Options>(_, _, _, _, _) returned given
+      and last accounts.parse returned parsed
+      and every row in rows {
+        any account in parsed { is_row_for(row, account, given.max_overdrafts) }
+      }
   }
 
   claim before tuning.tune(_, _, rate) {
@@ -128,7 +136,9 @@ fn main() -> u8 {
   claim if result == 0 { History.add_line never failed }
   claim if result == 0 {
     after accounts.parse(_) returned parsed {
-      last report.render(rows, _) returned _ and has_row_for_each(rows, parsed)
+      last cli.read<Options>(_, _, _, _, _) returned given
+        and last report.render(rows, _) returned _
+        and has_row_for_each(rows, parsed, given.max_overdrafts)
     }
   }
 
@@ -144,12 +154,19 @@ fn main() -> u8 {
 
   var run = Run {}
   for at, account in listed {
-    invariant if run.is_complete { has_row_for_each(run.tunings, listed[..at]) }
+    invariant if run.is_complete {
+      has_row_for_each(run.tunings, listed[..at], options.max_overdrafts)
+    }
 
-    run.tune(account, options.histories.path(), options.rate)
+    run.tune(
+      account.with_default_limit(options.max_overdrafts),
+      options.histories.path(),
+      options.rate,
+    )
   }
 
-  has_limits = listed.any(account => account.max_overdrafts_per_year is not none)
+  has_limits = options.max_overdrafts is not none
+    or listed.any(account => account.max_overdrafts_per_year is not none)
   io.with_stdout(print => print(report.render(run.tunings, has_limits))) catch e {
     complain("the report is incomplete: {e.unquoted()}")
     return exit_output_lost

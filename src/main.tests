@@ -548,3 +548,67 @@ test "a limit of null changes nothing, and one with three places stops the run" 
     expect run_command(command) == CommandResult { exit_code: 2, stderr }
   })
 }
+
+test "the option limits each account that has no limit, and an account's own wins" with scenarios {
+  stdout = """
+    account  days     floor $    target $  fees $/day  idle $/day  cost $/day  at floor $/day  overdrafts/yr   limit  unlimited $  limit $/yr
+    plain      12  210,134.36  210,134.36      0.2402     25.9070     26.1472         26.1472           2.50    2.50       810.77    8,441.83
+    looser     12  189,428.53  189,428.53      1.1512     23.3542     24.5054         24.5054          12.00   12.00       810.77    7,842.57
+    never      12  250,763.37  250,763.37      0.0005     30.9160     30.9165         30.9165           0.00    0.00       810.77   10,182.62
+    any        12        0.00      810.77      2.9189      0.1000      3.0189         11.6667          30.44  365.00       810.77        0.00
+
+    Limits hold $647,893.95 more, and cost $26,467.02 a year.
+
+    """
+  plain = each(Text(flat_fee), limited_to("null"))
+  with_tool(() => {
+    write_accounts([
+      ("plain", plain, payroll_days),
+      ("looser", limited_to("12"), payroll_days),
+      ("never", limited_to("0"), payroll_days),
+      ("any", limited_to("365"), payroll_days),
+    ])
+    expect run_command("accounts.json flows --rate 4.5 --max-overdrafts 2.5")
+      == CommandResult { stdout }
+  })
+}
+
+test "a mandated floor is raised only if it's too low, even where there's no fee" with scenarios {
+  stdout = """
+    account  days     floor $    target $  fees $/day  idle $/day  cost $/day  at floor $/day  overdrafts/yr  limit  unlimited $  limit $/yr
+    high       12  300,000.00  300,000.00      0.0000     36.9863     36.9863         36.9863           0.00   0.50   300,000.00        0.00
+    low        12  223,790.94  223,790.94      0.0484     27.5907     27.6391         27.6391           0.50   0.50    20,000.00    8,123.66
+    nofee       7   27,267.73   27,267.73      0.0000      3.3618      3.3618          3.3618           0.50   0.50         0.00    1,227.06
+
+    Limits hold $231,058.67 more, and cost $9,350.72 a year.
+
+    """
+  options = each("--max-overdrafts 0.5", "--max-overdrafts 9 --max-overdrafts=0.50")
+  with_tool(() => {
+    write_accounts([
+      ("high", "\"floor_cents\":30000000,{flat_fee}", payroll_days),
+      ("low", "\"floor_cents\":2000000,{flat_fee}", payroll_days),
+      ("nofee", no_fee, payables_days),
+    ])
+    expect run_command("accounts.json flows --rate 4.5 {options}") == CommandResult { stdout }
+  })
+}
+
+test "the option brings the limit columns even if there are no accounts" with scenarios {
+  with_tool(() => {
+    write_accounts([])
+    lines = run_command("{command} --max-overdrafts 0").stdout.lines().map(line => Text(line))
+    expect lines[0].ends_with("overdrafts/yr  limit  unlimited $  limit $/yr")
+    expect lines[1..] == ["", "Limits hold $0.00 more, and cost $0.00 a year."]
+  })
+}
+
+test "a bad --max-overdrafts is refused, even if no account would use it" with scenarios {
+  value = each(" 365.01", " -1", "=-0.01", " 1.005", " NaN", " null", " 1,5", "=", "")
+  with_tool(() => {
+    write_accounts([("payroll", limited_to("1"), payroll_days)])
+    refused = run_command("accounts.json flows --rate 4.5 --max-overdrafts{value}")
+    expect refused.exit_code == 2 and refused.stdout == ""
+    expect refused.stderr.lines()[0].contains("--max-overdrafts")
+  })
+}
