@@ -32,6 +32,9 @@ const exit_incomplete: u8 = 1
 const exit_bad_input: u8 = 2
 const exit_output_lost: u8 = 3
 
+// With fewer days than this, an account may overdraw far more often than its limit.
+const min_days_for_limit = 180
+
 // `is_complete` is false once a line or an account has been left out.
 type Run { tunings: List<Tuning> = [], is_complete: Bool = true }
 
@@ -68,6 +71,17 @@ fn note_uncounted(account: Account, dates: Size) {
   complain("{account.name}: {dates} dates are uncounted, in {long_runs}")
 }
 
+// This is only a notice too.
+fn note_short_history(account: Account, days: Size) {
+  spec is_due = account.max_overdrafts_per_year is not none and days < 180
+  claim Log.line.calls.size == if is_due { 1 } else { 0 }
+
+  if account.max_overdrafts_per_year is none or days >= min_days_for_limit { return }
+
+  counted = "{days} of {min_days_for_limit} days"
+  complain("{account.name}: the history is too short to rely on the limit, with {counted}")
+}
+
 // An account with no usable history gets no target, since any figure would be a guess.
 fn Run.tune(edit self, account: Account, histories: Path, rate: Percent) {
   // The account is tuned by its own floor, fees and history, and only if that was read to the end.
@@ -96,6 +110,7 @@ fn Run.tune(edit self, account: Account, histories: Path, rate: Percent) {
   flows = Flows.of(days.flows())
     else return @leave_out("no target for {account.name}: {file} has no valid flows")
   note_uncounted(account, days.gaps().uncounted)
+  note_short_history(account, flows.size)
   @tunings.push(tuning.tune(account, flows, rate))
 }
 

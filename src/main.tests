@@ -148,6 +148,10 @@ fn notice(name: Str, dates: Int) -> Text {
   "tuner: {name}: {dates} dates are uncounted, in runs of more than 4 missing dates\n"
 }
 
+fn too_short(name: Str, days: Int) -> Text {
+  "tuner: {name}: the history is too short to rely on the limit, with {days} of 180 days\n"
+}
+
 test "five missing dates get a notice and still exit with 0, and four get none" with scenarios {
   four = "2026-04-02,-18450000\n2026-04-07,-42000\n"
   five = "2026-04-02,-18450000\n2026-04-08,-42000\n"
@@ -247,6 +251,7 @@ data Sample {
   fee_cents: u16,
   deep_fee_cents: u16,
   interest_percent: u8,
+  limit: Overdrafts?,
   lines: Lines,
   overlap: u8,  // how many of the last lines are written again
 }
@@ -297,6 +302,7 @@ fn write_history(file: Str, lines: [Line]) -> (List<money.Flow>, Text, Int) {
 test "each row is what its account would get alone, in the order listed" (
   samples: Samples,
   rate: u8,
+  default_limit: Overdrafts?,
 ) with scenarios {
   with_tool(() => {
     var listed = List<Account>(), rows = List<Tuning>(), stderr = "", exit_code: u8 = 0
@@ -308,7 +314,8 @@ test "each row is what its account would get alone, in the order listed" (
       ]
       overdraft = Schedule { tiers, interest_percent: Percent(sample.interest_percent) }
       account = Account { name, floor_cents: sample.floor_cents, overdraft }
-      listed.push(account)
+      listed.push(Account { ..account, max_overdrafts_per_year: sample.limit })
+      limit = sample.limit else default_limit
 
       lines = sample.lines + sample.lines.last_items(Int(sample.overlap) % 4)
       (days, messages, uncounted) = write_history("flows/{name}.csv", lines)
@@ -316,15 +323,19 @@ test "each row is what its account would get alone, in the order listed" (
       if uncounted > 0 { stderr += notice(name, uncounted) }
       if not messages.is_empty() or days.is_empty() { exit_code = 1 }
       if Flows.of(days) is some(flows) {
-        rows.push(tuning.tune(account, flows, Percent(rate)))
+        limited = Account { ..account, max_overdrafts_per_year: limit }
+        rows.push(tuning.tune(limited, flows, Percent(rate)))
+        if limit is not none { stderr += too_short(name, flows.size) }
       } else {
         stderr += "tuner: no target for {name}: flows/{name}.csv has no valid flows\n"
       }
     }
 
     write_file("accounts.json", json.encode(listed))
-    expect run_command("accounts.json flows --rate {rate}")
-      == CommandResult { exit_code, stdout: report.render(rows, false), stderr }
+    option = default_limit.map(limit => " --max-overdrafts {limit}") else ""
+    has_limits = default_limit is not none or samples.any(sample => sample.limit is not none)
+    expect run_command("accounts.json flows --rate {rate}{option}")
+      == CommandResult { exit_code, stdout: report.render(rows, has_limits), stderr }
   })
 }
 
@@ -488,7 +499,8 @@ test "a limit that isn't met raises the floor, and the report says what it costs
       ("slack", limited_to("31"), payroll_days),
       ("exact", limited_to("30.44"), payroll_days),
     ])
-    expect run_command("accounts.json flows --rate 4.5") == CommandResult { stdout }
+    stderr = ["payroll", "slack", "exact"].map(name => too_short(name, 12)).join("")
+    expect run_command("accounts.json flows --rate 4.5") == CommandResult { stdout, stderr }
   })
 }
 
@@ -505,7 +517,8 @@ test "the target is above the raised floor if that's cheaper" with scenarios {
     """
   with_tool(() => {
     write_accounts([("dips", limited_to("30"), lines), ("tight", limited_to("4"), lines)])
-    expect run_command("accounts.json flows --rate 4.5") == CommandResult { stdout }
+    stderr = too_short("dips", 27) + too_short("tight", 27)
+    expect run_command("accounts.json flows --rate 4.5") == CommandResult { stdout, stderr }
   })
 }
 
@@ -568,8 +581,9 @@ test "the option limits each account that has no limit, and an account's own win
       ("never", limited_to("0"), payroll_days),
       ("any", limited_to("365"), payroll_days),
     ])
+    stderr = ["plain", "looser", "never", "any"].map(name => too_short(name, 12)).join("")
     expect run_command("accounts.json flows --rate 4.5 --max-overdrafts 2.5")
-      == CommandResult { stdout }
+      == CommandResult { stdout, stderr }
   })
 }
 
@@ -590,7 +604,9 @@ test "a mandated floor is raised only if it's too low, even where there's no fee
       ("low", "\"floor_cents\":2000000,{flat_fee}", payroll_days),
       ("nofee", no_fee, payables_days),
     ])
-    expect run_command("accounts.json flows --rate 4.5 {options}") == CommandResult { stdout }
+    stderr = too_short("high", 12) + too_short("low", 12) + too_short("nofee", 7)
+    expect run_command("accounts.json flows --rate 4.5 {options}")
+      == CommandResult { stdout, stderr }
   })
 }
 
@@ -610,5 +626,20 @@ test "a bad --max-overdrafts is refused, even if no account would use it" with s
     refused = run_command("accounts.json flows --rate 4.5 --max-overdrafts{value}")
     expect refused.exit_code == 2 and refused.stdout == ""
     expect refused.stderr.lines()[0].contains("--max-overdrafts")
+  })
+}
+
+test "179 days are too short for a limit and 180 aren't, counting quiet ones" with scenarios {
+  var lines = ""
+  for i in 0..36 { lines += "{date_after(5 * i)},-20000\n" }
+  with_tool(() => {
+    write_accounts([
+      ("short", limited_to("1"), "{lines}{date_after(178)},0\n"),
+      ("enough", limited_to("1"), "{lines}{date_after(179)},0\n"),
+      ("gap", limited_to("1"), "{lines}{date_after(400)},0\n"),
+    ])
+    run = run_command(command)
+    expect run.exit_code == 0
+    expect run.stderr == too_short("short", 179) + notice("gap", 224) + too_short("gap", 177)
   })
 }
