@@ -150,8 +150,8 @@ fn main() -> u8 {
   // If it exits with 0, no line was skipped, and the report has every account, in order.
   claim if result == 0 { History.add_line never failed }
   claim if result == 0 {
-    after accounts.parse(_) returned parsed {
-      last cli.read<Options>(_, _, _, _, _) returned given
+    after cli.read<Options>(_, _, _, _, _) returned given {
+      last accounts.parse returned parsed
         and last report.render(rows, _) returned _
         and has_row_for_each(rows, parsed, given.max_overdrafts)
     }
@@ -173,11 +173,8 @@ fn main() -> u8 {
       has_row_for_each(run.tunings, listed[..at], options.max_overdrafts)
     }
 
-    run.tune(
-      account.with_default_limit(options.max_overdrafts),
-      options.histories.path(),
-      options.rate,
-    )
+    limited = account.with_default_limit(options.max_overdrafts)
+    run.tune(limited, options.histories.path(), options.rate)
   }
 
   has_limits = options.max_overdrafts is not none

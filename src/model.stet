@@ -139,9 +139,14 @@ pub fn Model.point_at(self, target: Balance) -> Point {
 
 // Counts every day that ends below zero, whether or not it pays a fee.
 pub fn Model.overdrafts_at(self, target: Balance) -> Overdrafts {
+  claim if target >= @safe_balance() { result == 0 }
+
   var expected = 0.0
   for flow in @flows {
-    if flow < 0 { expected += chance_above(F64(-flow), F64(target)) }
+    invariant if target >= @safe_balance() { expected == 0.0 }
+
+    // An outflow of up to half the target is too many deviations away to have any chance.
+    if target < -2 * flow { expected += chance_above(F64(-flow), F64(target)) }
   }
 
   to_yearly_overdrafts(expected, @flows.size)

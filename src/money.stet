@@ -27,6 +27,10 @@ pub type Overdrafts = Decimal(2) where 0 <= it <= 365
 // Returns the yearly rate of `expected` overdrafts in so many days, with halves rounded up. The
 // division comes last, so that a half such as 365 / 200 is exact.
 pub fn to_yearly_overdrafts(expected: F64, days: Size) -> Overdrafts {
+  require days > 0
+
+  claim if expected == 0.0 { result == 0 }
+
   hundredths = expected * F64(100 * days_per_year) / F64(days)
   Overdrafts.units(hundredths.round().to_int() else panic("a day overdraws at most once"))
 }
