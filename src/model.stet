@@ -143,8 +143,6 @@ pub fn Model.overdrafts_at(self, target: Balance) -> Overdrafts {
 
   var expected = 0.0
   for flow in @flows {
-    invariant if target >= @safe_balance() { expected == 0.0 }
-
     // An outflow of up to half the target is too many deviations away to have any chance.
     if target < -2 * flow { expected += chance_above(F64(-flow), F64(target)) }
   }

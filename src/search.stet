@@ -128,6 +128,8 @@ pub fn least_balance_within(model: Model, limit: Overdrafts, too_low: Balance) -
   var low = too_low, high = model.safe_balance()
   while high - low >= 2 {
     invariant too_low <= low < high <= model.safe_balance()
+
+    // `high` always meets the limit, and `low` never does.
     invariant model.overdrafts_at(high) <= limit < model.overdrafts_at(low)
 
     middle = (low + high) / 2
