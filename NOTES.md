@@ -40,9 +40,10 @@ None.
 - If the saving over the floor doesn't show in the report's four places, the target is the floor.
 - Floors can't be negative. Names can't be blank, repeated or have a slash.
 - Accounts are reported in the order that they're listed. A history with no account is ignored.
-- If `--rate` or `--max-overdrafts` is given twice, the last one counts.
-- A limit is read by its value, as a rate is, so 1.500 and 15e-1 are both 1.50.
-- Overdrafts a year, and what a limit costs a year, are rounded to two places with halves up.
+- If `--rate` or `--max-overdrafts` is given twice, only the last one is read.
+- A limit is read by its value, as a rate is, so 1.500 and 15e-1 are both 1.50. One in quotes is
+  refused.
+- Overdrafts a year are rounded to two places, with halves up.
 - The limit columns and the last line are printed even if no account that has a limit gets a row.
 - An account's notice of a short history comes after its other messages. It's given even if the
   limit was already met, but not if the account gets no target.

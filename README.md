@@ -55,6 +55,38 @@ notice doesn't change the exit code.
 | 2 | The command line or the accounts file was refused. |
 | 3 | The report couldn't be written. |
 
+## Limiting overdrafts
+
+An account's `max_overdrafts_per_year` limits its `overdrafts/yr`. `--max-overdrafts N` gives a
+limit to each account that has none. An account's own wins, even if it's looser.
+
+    tmp/main example/accounts.json example/flows --rate 4.5 --max-overdrafts 2
+
+```
+account   days     floor $    target $  fees $/day  idle $/day  cost $/day  at floor $/day  overdrafts/yr  limit  unlimited $  limit $/yr
+payables    12    5,000.00   25,884.61      0.1282      3.1913      3.3195         29.6981           1.32   2.00    25,884.61        0.00
+payroll     12  212,302.36  212,302.36      0.1923     26.1743     26.3666         26.3666           2.00   2.00       810.77    8,521.91
+escrow      12   25,000.00   25,000.00      0.0000      3.0822      3.0822          3.0822           0.00   2.00    25,000.00        0.00
+
+Limits hold $211,491.59 more, and cost $8,521.91 a year.
+```
+
+**A limit is on the expected number of overdrafts, and is no guarantee.** A year can have more, even
+at a limit of 0, and the model knows only the days in the history. So an account that has a limit
+and under 180 `days` gets a notice on standard error that its history is too short, as all three do
+here. The notice changes neither the row nor the exit code.
+
+A balance meets a limit if its overdrafts a year, rounded as in the report, are no more than the
+limit. If the target that the account would get anyway meets it, that target and its floor stand.
+Otherwise the floor is raised to the least balance that meets it, and the account is tuned as if
+that were its mandated floor. `floor $` and `at floor $/day` then show the raised floor, and the
+target may be higher still, if that's cheaper.
+
+The last three columns and the last line appear if the option is given or any account has a limit.
+`unlimited $` is the target that the account would get without one. `limit $/yr` is 365 times the
+rise in `cost $/day` over that target's, and is never below 0.00. An account with no limit has `-`
+in all three. The last line adds up the extra cash that the limits hold, and what they cost.
+
 ## The model
 
 Every day starts at the target, which forgoes a 365th of the yearly rate. The day's flow is like one
@@ -68,9 +100,18 @@ It finds the bottom of each dip by Newton's method, on whole cents.
 Proved, for every input:
 - The target chosen for an account is a whole number of cents, and is never below the floor that was
   read for that account. If it's above the floor, it's at most twice the largest outflow.
-- Its cost, rounded as in the report, is never greater than the floor's, and the two are priced in
-  the same way. They're compared on every run, and the floor is kept unless the target is cheaper.
+- Its cost, rounded as in the report, is never greater than that of the floor that's shown, and the
+  two are priced in the same way. They're compared on every run, and the floor is kept unless the
+  target is cheaper.
 - The search always ends, and what it finds is the target whenever the saving shows in the report.
+- Each row has its account's own limit, or else the option's, and no more overdrafts a year than
+  that. For a target above a raised floor, this is checked on every call.
+- A limit never lowers the target or the floor that the account would get without it. One that's
+  already met changes neither of them, nor their costs and overdrafts.
+- Any other limit, even 0, raises the floor to a balance that meets it where a cent less doesn't,
+  and the account is tuned as if that were its mandated floor.
+- A limit's yearly cost is 365 times the rise over the daily cost of the target that the account
+  would get without it, to the nearest cent with halves up, or 0 if there's no rise.
 - A history line that's a real date, a comma and signed whole cents is added to its own day and no
   other, unless it repeats a counted line, or it or the day's total would pass 10^15 cents. A blank
   line or the header changes nothing. Every other line is refused, changes nothing, and has a
@@ -86,21 +127,25 @@ Proved, for every input:
   row for every account, in order.
 
 The proofs start at the decoded accounts and the lines of a history, and stop at the rows that are
-handed to the table. They say nothing of what a cost comes to, or of a run that panics.
+handed to the table. They say nothing of what a daily cost or a chance of overdraft comes to, or of
+a run that panics.
 
 Only tested:
 - That the costs and slopes are right, against worked cases, numerical integration and differences,
   and that costs are rounded to the nearest $0.0001.
-- That no other balance is cheaper than the target by over 0.01%, before rounding. Small accounts
-  are checked by trying every cent, and large ones by bounds that cover every cent. The tests
-  include lifelike years at the rates where two dips tie, and dips that are very narrow or very
-  close together. The bound that the search relies on is only tested too.
+- That overdrafts a year are right, and are rounded with halves up. That more cash never overdraws
+  more often, which is why no balance below a raised floor meets the limit.
+- That no other balance that keeps to the floor and the limit is cheaper than the target by over
+  0.01%, before rounding. Small accounts are checked by trying every cent, and large ones by bounds
+  that cover every cent. The tests include lifelike years at the rates where two dips tie, and dips
+  that are very narrow or very close together. The bound that the search relies on is only tested
+  too.
 - Which mistakes in the accounts file or the command line are refused, and how the rest is read.
   That a run with valid input succeeds, and that an account with a usable history gets a row.
 - That a quiet date's 0 changes nothing when it's written in the middle of a history.
 - Finding each account's history file, and passing on each of its lines. That a file which fails
   partway, or is a link out of its folder, gives no target. It's the runtime that refuses the link.
-- Printing the table and the notice of uncounted dates, the wording of messages, and the other exit
-  codes.
+- Printing the table, when it has the limit columns, and the totals in its last line. The notices of
+  uncounted dates and short histories, the wording of messages, and the other exit codes.
 
 Overflow is checked at run time. 200 accounts with ten years of history each take a few seconds.

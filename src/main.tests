@@ -45,7 +45,7 @@ test "it reports each target, its cost and the cost at the floor" with scenarios
 }
 
 test "accounts with different flows and fees are each tuned by their own" with scenarios {
-  // This is the example in README.md. Each history leaves out a weekend.
+  // This is the first example in README.md. Each history leaves out a weekend.
   stdout = """
     account   days    floor $   target $  fees $/day  idle $/day  cost $/day  at floor $/day  overdrafts/yr
     payables    12   5,000.00  25,884.61      0.1282      3.1913      3.3195         29.6981           1.32
@@ -57,6 +57,26 @@ test "accounts with different flows and fees are each tuned by their own" with s
     write_file("accounts.json", example_accounts)
     for (name, lines) in example_flows { write_file("flows/{name}", lines) }
     expect run_command("accounts.json flows --rate 4.5") == CommandResult { stdout }
+  })
+}
+
+test "the example can be run with a limit" with scenarios {
+  // This is the second example in README.md.
+  stdout = """
+    account   days     floor $    target $  fees $/day  idle $/day  cost $/day  at floor $/day  overdrafts/yr  limit  unlimited $  limit $/yr
+    payables    12    5,000.00   25,884.61      0.1282      3.1913      3.3195         29.6981           1.32   2.00    25,884.61        0.00
+    payroll     12  212,302.36  212,302.36      0.1923     26.1743     26.3666         26.3666           2.00   2.00       810.77    8,521.91
+    escrow      12   25,000.00   25,000.00      0.0000      3.0822      3.0822          3.0822           0.00   2.00    25,000.00        0.00
+
+    Limits hold $211,491.59 more, and cost $8,521.91 a year.
+
+    """
+  stderr = ["payables", "payroll", "escrow"].map(name => too_short(name, 12)).join("")
+  with_tool(() => {
+    write_file("accounts.json", example_accounts)
+    for (name, lines) in example_flows { write_file("flows/{name}", lines) }
+    expect run_command("accounts.json flows --rate 4.5 --max-overdrafts 2")
+      == CommandResult { stdout, stderr }
   })
 }
 

@@ -32,8 +32,24 @@ check_report() {
     END { exit bad || NR != accounts + 1 }'
 }
 
+# Checks that a limit of one overdraft a year is kept in each of $1 rows, that it lowers no floor or
+# target of the report before, and that the last line has the totals.
+check_limited_report() {
+  "$PROGRAM" accounts.json flows --rate 4.5 --max-overdrafts 1 > limited
+  tr -d ',.' < out > before
+  tr -d ',.$' < limited | awk -v accounts="$1" '
+    NR == FNR { floor[$1] = $3; target[$1] = $4; next }
+    /^a[0-9]/ {
+      if ($9 > 100 || $3 < floor[$1] || $4 < $11 || $11 != target[$1]) { print "bad row: " $0; bad = 1 }
+      rows++; held += $4 - $11; cost += $12
+    }
+    /^Limits/ { adds_up = $3 == held && $7 == cost && held > 0 }
+    END { exit bad || rows != accounts || !adds_up }' before -
+}
+
 make_input 200 10
 check_report 200 3650
+check_limited_report 200
 
 make_input 1 1000
 check_report 1 365240

@@ -28,6 +28,11 @@ END
 expect_exit 0 "$PROGRAM" accounts.json flows --rate 3.65
 diff expected out
 
+# The option's value isn't taken for one of the two paths that may be read.
+expect_exit 0 "$PROGRAM" --max-overdrafts 0.02 accounts.json flows --rate 3.65
+expect_text out 'Limits hold $1.98 more'
+expect_text err 'ops: the history is too short'
+
 echo '2026-03-04,-12.50' >> flows/ops.csv
 expect_exit 1 "$PROGRAM" accounts.json flows --rate 3.65
 diff expected out
