@@ -148,4 +148,5 @@ Only tested:
 - Printing the table, when it has the limit columns, and the totals in its last line. The notices of
   uncounted dates and short histories, the wording of messages, and the other exit codes.
 
-Overflow is checked at run time. 200 accounts with ten years of history each take a few seconds.
+Overflow is checked at run time. 200 accounts with ten years of history each take about ten seconds,
+with or without limits, and less where their floors are high.
