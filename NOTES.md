@@ -1,7 +1,13 @@
 # Notes
 
 ## Open questions
-None.
+- What should the target be when a step's rounding would break rule 1 or rule 3? The ticket for
+  `--step-cents` names neither rule, so both are kept. A multiple below the floor is never chosen,
+  and if the multiple that's chosen costs more than the floor, **the target is the floor, even if
+  that isn't a multiple of the step.** So a floor of $50,000.01 that needs no more cash stays the
+  target. The exact target would keep both rules too, and may be much cheaper than the floor, but
+  it's seldom a round amount. Always giving a multiple would mean giving up rule 3, which is in
+  SPEC.md.
 
 ## Rules that must always hold
 1. No target is below its account's mandated floor.
@@ -10,7 +16,8 @@ None.
    the raised floor if a limit on overdrafts has raised it.
 4. No other balance that keeps to the mandated floor and to any limit is noticeably cheaper than the
    target, even where the cost curve has several dips. That means by more than 0.01% of the cost,
-   plus $0.0002 a day for the report's rounding.
+   plus $0.0002 a day for the report's rounding. With a step, this is about the exact target and not
+   the rounded one, and about the balances from the floor that's shown upward.
 5. A history line that isn't a date and a signed amount of cents is reported and skipped, and
    changes no target.
 6. A mistake in the accounts file, such as a misspelled floor, is refused and never ignored.
@@ -19,7 +26,9 @@ None.
 9. A skipped line leaves the row just as it would be without that line.
 10. No row shows more overdrafts a year than its limit.
 11. A limit never lowers a target or a floor. One that's already met changes none of the row's first
-    nine columns.
+    nine columns. With a step, both go by the rounded target.
+12. With a step of 1, every report is just as it is without `--step-cents`.
+13. A row's costs and overdrafts are those of the balances that it shows.
 
 ## Other rules
 - Blank lines and a `date,cents` header are passed over without a report, wherever they are.
@@ -35,12 +44,13 @@ None.
 - No date of a longer run is counted. The account gets one notice of how many such dates it has,
   after its skipped lines, unless it gets no target. The notice doesn't change the exit code.
 - A rate is from 0 to 10,000%, with up to six decimal places. At a negative one no target is best.
-- A target above the floor is at most twice the largest outflow. At a rate of 0, it's about where
-  fees vanish.
-- If the saving over the floor doesn't show in the report's four places, the target is the floor.
+- An exact target above the floor is at most twice the largest outflow. At a rate of 0, it's about
+  where fees vanish. A step can round it up past that.
+- If the saving over the floor doesn't show in the report's four places, the exact target is the
+  floor. A step still rounds it to a multiple that costs the same as the floor.
 - Floors can't be negative. Names can't be blank, repeated or have a slash.
 - Accounts are reported in the order that they're listed. A history with no account is ignored.
-- If `--rate` or `--max-overdrafts` is given twice, only the last one is read.
+- If `--rate`, `--max-overdrafts` or `--step-cents` is given twice, only the last one is read.
 - A limit is read by its value, as a rate is, so 1.500 and 15e-1 are both 1.50. One in quotes is
   refused.
 - Overdrafts a year are rounded to two places, with halves up.
