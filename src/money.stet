@@ -13,8 +13,14 @@ pub type Flow = Int where -max_cents <= it <= max_cents
 // target would be best. The upper limit keeps every cost within 64 bits.
 pub type Percent = Decimal(6) where 0 <= it <= 10_000
 
-// A balance to leave in an account, in cents. It may have to be above the largest outflow.
-pub type Balance = Int where 0 <= it <= 2 * max_cents
+pub const max_step = 100_000_000
+
+// Targets are rounded to a multiple of this many cents.
+pub type Step = Int where 1 <= it <= max_step
+
+// A balance to leave in an account, in cents. It may have to be above the largest outflow, and then
+// be rounded up.
+pub type Balance = Int where 0 <= it <= 2 * max_cents + max_step
 
 const days_per_year = 365
 

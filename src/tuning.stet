@@ -1,7 +1,9 @@
 // Chooses an account's target, and prices it and the floor as they'll be reported.
 import ./accounts { Account }
 import ./model { Flows, Model }
-import ./money { Balance, DailyDollars, Overdrafts, Percent, to_daily_dollars, to_yearly_cents }
+import ./money {
+  Balance, DailyDollars, Overdrafts, Percent, Step, to_daily_dollars, to_yearly_cents,
+}
 import ./search
 
 // A balance, its expected daily cost and its overdrafts a year, rounded for the report.
@@ -48,7 +50,7 @@ fn quote(model: Model, balance: Balance) -> Quote {
   }
 }
 
-// Tunes an account as if `least` were its mandated floor, and it had no limit.
+// Tunes an account to the cent, as if `least` were its mandated floor and it had no limit.
 fn tune_from(name: Str, model: Model, least: Balance) -> Tuning {
   claim result.name == name and result.days == model.flows.size and result.limit is none
 
@@ -70,18 +72,33 @@ fn tune_from(name: Str, model: Model, least: Balance) -> Tuning {
   Tuning { name, days: model.flows.size, floor, target, limit: none }
 }
 
-pub fn tune(account: Account, flows: Flows, rate: Percent) -> Tuning {
+// Rounds the target to the cheaper of the multiples on either side of it, or down on a tie. The
+// rules about the floor come first, so the target may be left at a floor that isn't a multiple.
+fn Tuning.rounded(self, model: Model, step: Step) -> Tuning {
+  require @limit is none
+
+  excess = @target.balance % step
+  if excess == 0 { return self }
+
+  below = quote(model, @target.balance - excess)
+  above = quote(model, below.balance + step)
+  rounds_down = below.balance >= @floor.balance and below.total() <= above.total()
+  multiple = if rounds_down { below } else { above }
+  Tuning { ..self, target: if multiple.total() <= @floor.total() { multiple } else { @floor } }
+}
+
+pub fn tune(account: Account, flows: Flows, rate: Percent, step: Step = 1) -> Tuning {
   spec given = Model { flows, overdraft: account.overdraft, rate }
   claim result.name == account.name and result.days == flows.size
   claim result.target.balance >= account.floor_cents
 
   // The account is tuned just as if the floor that's shown were its mandated one.
-  spec from_floor = tune_from(account.name, given, result.floor.balance)
+  spec from_floor = tune_from(account.name, given, result.floor.balance).rounded(given, step)
   claim result.floor == from_floor.floor and result.target == from_floor.target
 
   // That is the mandated one, unless the target that it gives is over the limit. Then it's a
   // balance that meets the limit, where a cent less wouldn't.
-  spec without_limit = tune_from(account.name, given, account.floor_cents)
+  spec without_limit = tune_from(account.name, given, account.floor_cents).rounded(given, step)
   claim if account.max_overdrafts_per_year is some(most)
       and without_limit.target.overdrafts > most {
     result.floor.overdrafts <= most < given.overdrafts_at(result.floor.balance - 1)
@@ -97,13 +114,13 @@ pub fn tune(account: Account, flows: Flows, rate: Percent) -> Tuning {
   claim result.floor.balance >= account.floor_cents
 
   model = Model { flows, overdraft: account.overdraft, rate }
-  unlimited = tune_from(account.name, model, account.floor_cents)
+  unlimited = tune_from(account.name, model, account.floor_cents).rounded(model, step)
   most = account.max_overdrafts_per_year else return unlimited
   limit = Limit { most, unlimited: unlimited.target }
   if unlimited.target.overdrafts <= most { return Tuning { ..unlimited, limit } }
 
   raised_floor = search.least_balance_within(model, most, unlimited.target.balance)
-  limited = tune_from(account.name, model, raised_floor)
+  limited = tune_from(account.name, model, raised_floor).rounded(model, step)
   if limited.target.overdrafts > most { panic("more cash never overdraws more often") }
   Tuning { ..limited, limit }
 }

@@ -1,7 +1,7 @@
 import random
 import ./accounts { Schedule, Tier }
 import ./bounds { balance_under, noticeable }
-import ./money { Cents, Flow, max_cents }
+import ./money { Cents, Flow, max_cents, max_step }
 
 fn account_with(floor_cents: Cents, fee_cents: Cents, interest_percent: Percent = 0) -> Account {
   overdraft = Schedule { tiers: [Tier { fee_cents }], interest_percent }
@@ -139,4 +139,91 @@ test yearly_cost_of {
   1.0002 => 7
   1.0010 => 37  // This is 36.5 cents.
   2.0000 => 36_500
+}
+
+// Its exact target is $1,394.23, unless the floor is higher.
+const rent: Flows = [-105_000, 0, 0, 20_000, 0]
+
+fn rent_target(floor_cents: Cents, step: Step) -> Balance {
+  tune(account_with(floor_cents, 3500), rent, 4.5, step).target.balance
+}
+
+test "a target is rounded to the cheaper multiple, which needn't be the nearer" {
+  expect rent_target(0, 1) == 139_423
+  expect rent_target(0, 139_423) == 139_423
+  expect rent_target(0, 100_000) == 200_000
+  expect rent_target(0, 130_000) == 130_000
+  expect rent_target(0, max_step) == 0
+}
+
+test "a tie in the cost that's shown is rounded down" {
+  // $1,395 is nearer, and is cheaper before the costs are rounded.
+  model = Model { flows: rent, overdraft: account_with(0, 3500).overdraft, rate: 4.5 }
+  expect model.cost_at(139_500).total() < model.cost_at(139_000).total()
+  expect rent_target(0, 500) == 139_000
+}
+
+test "a target is rounded up if the cheaper multiple is below the floor" {
+  // Holding nothing costs $7.00 a day, $5,000 costs $9.47, and $15,000 costs $7.40.
+  expect tune(account_with(0, 700), [-1_000_000], 18, 1_500_000).target.balance == 0
+  expect tune(account_with(500_000, 700), [-1_000_000], 18, 1_500_000).target.balance == 1_500_000
+
+  // These two multiples tie.
+  expect rent_target(139_000, 500) == 139_000
+  expect rent_target(139_001, 500) == 139_500
+}
+
+test "the target is the floor if rounding up would cost more than the floor" {
+  // The exact target is the floor in the first, and above it in the others.
+  expect rent_target(5_000_001, 10_000) == 5_000_001
+  expect rent_target(130_001, 130_000) == 130_001
+  expect rent_target(10_000, max_step) == 10_000
+}
+
+test "a floor is rounded up if that costs no more" {
+  expect rent_target(5_000_001, 5) == 5_000_005
+  expect tune(account_with(5_000_001, 3500), rent, 0, 10_000).target.balance == 5_010_000
+}
+
+test "the target is the floor if both multiples are above it and cost more" {
+  // Covering $10,000 only just pays, so the dip is narrow.
+  account = account_with(each(0, 1), 700)
+  expect 1_000_000 < tune(account, [-1_000_000], 18).target.balance < 1_400_000
+  expect tune(account, [-1_000_000], 18, 800_000).target.balance == account.floor_cents
+}
+
+test "the largest targets can be rounded" {
+  account = account_with(each(0, max_cents), max_cents, interest_percent: 10_000)
+  step: Step = each(7, max_step - 1, max_step)
+  target = tune(account, [-max_cents], each(0, 0.000001, 10_000), step).target
+  expect target.balance > max_cents and target.balance % step == 0
+}
+
+// Most of these are of a size with a sample's flows, so that the rounding matters.
+fn sample_step(seed: u64) -> Step {
+  var rng = random.new(~seed)
+  1 + rng.below(1 << rng.below(13))
+}
+
+// Walks out from the exact target a cent at a time, for an account that has no limit.
+fn slowly_rounded(account: Account, flows: Flows, rate: Percent, step: Step) -> Quote {
+  model = Model { flows, overdraft: account.overdraft, rate }
+  exact = tune(account, flows, rate)
+  var down = exact.target.balance, up = exact.target.balance
+  while down % step != 0 { down -= 1 }
+  while up % step != 0 { up += 1 }
+
+  [quote(model, down), quote(model, up)]
+      .filter(choice => choice.balance >= account.floor_cents)
+      .filter(choice => choice.total() <= exact.floor.total())
+      .min_by(choice => (choice.total(), choice.balance))
+    else exact.floor
+}
+
+test "a step gives the cheaper multiple that keeps to the floor and its cost" (seed: u64) {
+  (limited, flows, rate) = sample(seed, 1)
+  account = limited_to(none, limited)
+  tuning = tune(account, flows, rate, sample_step(seed))
+  expect tuning.target == slowly_rounded(account, flows, rate, sample_step(seed))
+  expect tuning.floor == tune(account, flows, rate).floor
 }
