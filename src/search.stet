@@ -7,7 +7,7 @@
 //
 // It only ever visits whole cents at or above the floor, so its answer needs no rounding.
 import ./model { Model, Point }
-import ./money { Balance, Overdrafts }
+import ./money { Balance, Overdrafts, Step }
 
 // The walk's stride is this fraction of the target. It's chosen for speed, since the bound finds
 // what the walk steps over.
@@ -116,25 +116,32 @@ pub fn cheapest_target(model: Model, floor: Balance) -> Balance {
   best.target
 }
 
-// Returns the least balance that meets `limit`, given one that doesn't. More cash never overdraws
-// more often, so halving finds it.
-pub fn least_balance_within(model: Model, limit: Overdrafts, too_low: Balance) -> Balance {
+// Returns the least multiple of `step` that meets `limit`, given a balance that doesn't. More cash
+// never overdraws more often, so halving finds it.
+pub fn least_balance_within(
+  model: Model,
+  limit: Overdrafts,
+  too_low: Balance,
+  step: Step,
+) -> Balance {
   require model.overdrafts_at(too_low) > limit
 
-  claim too_low < result <= model.safe_balance()
-  claim model.overdrafts_at(result) <= limit < model.overdrafts_at(result - 1)
+  claim result % step == 0 and too_low < result < model.safe_balance() + step
+  claim model.overdrafts_at(result) <= limit < model.overdrafts_at(max(result - step, too_low))
   claim terminates
 
-  var low = too_low, high = model.safe_balance()
+  // These count steps. `too_low` needn't be a multiple, so it stands in for the one below it.
+  var low = too_low / step, high = model.safe_balance().ceil_div(step)
   while high - low >= 2 {
-    invariant too_low <= low < high <= model.safe_balance()
+    invariant too_low / step <= low < high <= model.safe_balance().ceil_div(step)
 
     // `high` always meets the limit, and `low` never does.
-    invariant model.overdrafts_at(high) <= limit < model.overdrafts_at(low)
+    invariant model.overdrafts_at(high * step) <= limit
+    invariant model.overdrafts_at(max(low * step, too_low)) > limit
 
     middle = (low + high) / 2
-    if model.overdrafts_at(middle) <= limit { high = middle } else { low = middle }
+    if model.overdrafts_at(middle * step) <= limit { high = middle } else { low = middle }
   }
 
-  high
+  high * step
 }

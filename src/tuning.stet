@@ -15,8 +15,8 @@ pub fn Quote.total(self) -> DailyDollars { @fees + @idle }
 // The most overdrafts a year that an account may have, and the target that it would get otherwise.
 pub data Limit { most: Overdrafts, unlimited: Quote }
 
-// Returns what the limit costs a year in cents, given the target that it led to. Rounding can make
-// that target look a little cheaper than the unlimited one, which isn't a saving.
+// Returns what the limit costs a year in cents, given the target that it led to. Rounding the costs
+// or the targets can make that one the cheaper of the two, which isn't counted as a saving.
 pub fn Limit.yearly_cost(self, target: Quote) -> Int {
   spec rise = target.total().units - @unlimited.total().units
   claim if rise <= 0 { result == 0 } else { -50 < 100 * result - 365 * rise <= 50 }
@@ -97,11 +97,13 @@ pub fn tune(account: Account, flows: Flows, rate: Percent, step: Step = 1) -> Tu
   claim result.floor == from_floor.floor and result.target == from_floor.target
 
   // That is the mandated one, unless the target that it gives is over the limit. Then it's a
-  // balance that meets the limit, where a cent less wouldn't.
+  // multiple that meets the limit, where a step less wouldn't, or would be below that target.
   spec without_limit = tune_from(account.name, given, account.floor_cents).rounded(given, step)
   claim if account.max_overdrafts_per_year is some(most)
       and without_limit.target.overdrafts > most {
-    result.floor.overdrafts <= most < given.overdrafts_at(result.floor.balance - 1)
+    result.floor.balance % step == 0
+      and result.floor.overdrafts <= most
+      and given.overdrafts_at(max(result.floor.balance - step, without_limit.target.balance)) > most
   } else {
     result.floor == without_limit.floor and result.target == without_limit.target
   }
@@ -119,7 +121,7 @@ pub fn tune(account: Account, flows: Flows, rate: Percent, step: Step = 1) -> Tu
   limit = Limit { most, unlimited: unlimited.target }
   if unlimited.target.overdrafts <= most { return Tuning { ..unlimited, limit } }
 
-  raised_floor = search.least_balance_within(model, most, unlimited.target.balance)
+  raised_floor = search.least_balance_within(model, most, unlimited.target.balance, step)
   limited = tune_from(account.name, model, raised_floor).rounded(model, step)
   if limited.target.overdrafts > most { panic("more cash never overdraws more often") }
   Tuning { ..limited, limit }

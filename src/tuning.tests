@@ -227,3 +227,51 @@ test "a step gives the cheaper multiple that keeps to the floor and its cost" (s
   expect tuning.target == slowly_rounded(account, flows, rate, sample_step(seed))
   expect tuning.floor == tune(account, flows, rate).floor
 }
+
+test "it's the rounded target that meets a limit or doesn't" {
+  // The exact target has 0.04 overdrafts a year, $1,400 has 0.03, and $1,300 has 0.63.
+  met = tune(limited_to(0.03, account_with(0, 3500)), rent, 4.5, 10_000)
+  expect met.floor.balance == 0 and met.target.balance == 140_000
+
+  missed = tune(limited_to(0.04, account_with(0, 3500)), rent, 4.5, 130_000)
+  expect missed.limit?.unlimited.balance == 130_000
+  expect missed.floor.balance == 260_000 and missed.target == missed.floor
+}
+
+test "a target that was left at a floor which misses the limit is raised to a multiple" {
+  tuning = tune(limited_to(1, account_with(10_001, 3500)), rent, 4.5, max_step)
+  expect tuning.limit?.unlimited.balance == 10_001
+  expect tuning.floor.balance == max_step and tuning.target == tuning.floor
+}
+
+test "with a step, a limit raises the floor to the first multiple that meets it" (seed: u64) {
+  (account, flows, rate) = sample(seed, 1)
+  step = sample_step(seed)
+  model = Model { flows, overdraft: account.overdraft, rate }
+  most = account.max_overdrafts_per_year else panic("a sample has a limit")
+  unlimited = slowly_rounded(limited_to(none, account), flows, rate, step)
+
+  var floor_cents = account.floor_cents
+  if unlimited.overdrafts > most {
+    floor_cents = 0
+    while model.overdrafts_at(floor_cents) > most { floor_cents += step }
+  }
+
+  mandated = limited_to(none, Account { ..account, floor_cents })
+  tuning = tune(account, flows, rate, step)
+  expect tuning.floor == quote(model, floor_cents)
+  expect tuning.target == slowly_rounded(mandated, flows, rate, step)
+  expect tuning.limit == Limit { most, unlimited }
+}
+
+test "any account can be tuned with any step, and its row is priced as it's shown" (
+  account: Account,
+  flows: Flows,
+  rate: Percent,
+  step: Step,
+) {
+  model = Model { flows, overdraft: account.overdraft, rate }
+  tuning = tune(account, flows, rate, step)
+  expect [tuning.floor, tuning.target].all(priced => priced == quote(model, priced.balance))
+  expect tuning.target.balance % step == 0 or tuning.target.balance == account.floor_cents
+}
