@@ -1,4 +1,4 @@
-// tuner ACCOUNTS HISTORIES --rate PERCENT [--max-overdrafts N]
+// tuner ACCOUNTS HISTORIES --rate PERCENT [--max-overdrafts N] [--step-cents N]
 //
 // Reads the files and prints the report. No other module reaches the outside world.
 import cli
@@ -7,7 +7,7 @@ import system
 import ./accounts { Account }
 import ./history { History, Problem }
 import ./model { Flows }
-import ./money { Overdrafts, Percent }
+import ./money { Overdrafts, Percent, Step }
 import ./report
 import ./tuning { Tuning }
 
@@ -19,13 +19,15 @@ data Options {
   histories: cli.File,
   rate: Percent,                // what cash earns elsewhere, in percent a year
   max_overdrafts: Overdrafts?,  // the most overdrafts a year, for each account with no limit
+  step_cents: Step = 1,         // round each target to a multiple of N cents
 }
 
 Options is cli.Cli {
   accounts as "ACCOUNTS",
   histories as "HISTORIES",
   rate as "--rate PERCENT",
-  max_overdrafts as "--max-overdrafts N"
+  max_overdrafts as "--max-overdrafts N",
+  step_cents as "--step-cents N"
 }
 
 const exit_incomplete: u8 = 1
@@ -83,12 +85,13 @@ fn note_short_history(account: Account, days: Size) {
 }
 
 // An account with no usable history gets no target, since any figure would be a guess.
-fn Run.tune(edit self, account: Account, histories: Path, rate: Percent) {
+fn Run.tune(edit self, account: Account, histories: Path, rate: Percent, step: Step) {
   // The account is tuned by its own floor, fees and history, and only if that was read to the end.
   claim before Run.read_history(_, file) { file == history_file(histories, account) }
-  claim before tuning.tune(tuned, flows, given_rate) {
+  claim before tuning.tune(tuned, flows, given_rate, given_step) {
     tuned == account
       and given_rate == rate
+      and given_step == step
       and last Run.read_history returned days
       and flows == days.flows()
   }
@@ -111,7 +114,7 @@ fn Run.tune(edit self, account: Account, histories: Path, rate: Percent) {
     else return @leave_out("no target for {account.name}: {file} has no valid flows")
   note_uncounted(account, days.gaps().uncounted)
   note_short_history(account, flows.size)
-  @tunings.push(tuning.tune(account, flows, rate))
+  @tunings.push(tuning.tune(account, flows, rate, step))
 }
 
 spec fn is_row_for(row: Tuning, account: Account, default_limit: Overdrafts?) -> Bool {
@@ -140,8 +143,10 @@ fn main() -> u8 {
       }
   }
 
-  claim before tuning.tune(_, _, rate) {
-    last cli.read<Options>(_, _, _, _, _) returned given and rate == given.rate
+  claim before tuning.tune(_, _, rate, step) {
+    last cli.read<Options>(_, _, _, _, _) returned given
+      and rate == given.rate
+      and step == given.step_cents
   }
 
   // A refused accounts file gives no report at all.
@@ -174,7 +179,7 @@ fn main() -> u8 {
     }
 
     limited = account.with_default_limit(options.max_overdrafts)
-    run.tune(limited, options.histories.path(), options.rate)
+    run.tune(limited, options.histories.path(), options.rate, options.step_cents)
   }
 
   has_limits = options.max_overdrafts is not none

@@ -323,6 +323,7 @@ test "each row is what its account would get alone, in the order listed" (
   samples: Samples,
   rate: u8,
   default_limit: Overdrafts?,
+  step: Step?,
 ) with scenarios {
   with_tool(() => {
     var listed = List<Account>(), rows = List<Tuning>(), stderr = "", exit_code: u8 = 0
@@ -344,7 +345,7 @@ test "each row is what its account would get alone, in the order listed" (
       if not messages.is_empty() or days.is_empty() { exit_code = 1 }
       if Flows.of(days) is some(flows) {
         limited = Account { ..account, max_overdrafts_per_year: limit }
-        rows.push(tuning.tune(limited, flows, Percent(rate)))
+        rows.push(tuning.tune(limited, flows, Percent(rate), step else 1))
         if limit is not none { stderr += too_short(name, flows.size) }
       } else {
         stderr += "tuner: no target for {name}: flows/{name}.csv has no valid flows\n"
@@ -353,8 +354,9 @@ test "each row is what its account would get alone, in the order listed" (
 
     write_file("accounts.json", json.encode(listed))
     option = default_limit.map(limit => " --max-overdrafts {limit}") else ""
+    step_option = step.map(cents => " --step-cents {cents}") else ""
     has_limits = default_limit is not none or samples.any(sample => sample.limit is not none)
-    expect run_command("accounts.json flows --rate {rate}{option}")
+    expect run_command("accounts.json flows --rate {rate}{option}{step_option}")
       == CommandResult { exit_code, stdout: report.render(rows, has_limits), stderr }
   })
 }
@@ -465,6 +467,9 @@ const payables_days = "2026-03-02,-412550\n2026-03-03,183000\n2026-03-04,-127502
 const flat_fee = `"overdraft":{"tiers":[{"fee_cents":3500}]}`
 const no_fee = `"overdraft":{"tiers":[]}`
 
+const payables_terms = `"floor_cents":500000,"overdraft":{"interest_percent":18,`
+  + `"tiers":[{"fee_cents":3500},{"over_cents":1000000,"fee_cents":15000}]}`
+
 // Writes the input files, given each account's name, its other JSON members and its history.
 fn write_accounts(listed: [(Str, Str, Str)]) {
   var objects = List<Text>()
@@ -500,8 +505,6 @@ test "an overdraft is counted even if it pays no fee" with scenarios {
 fn limited_to(limit: Str) -> Text { "\"max_overdrafts_per_year\":{limit},{flat_fee}" }
 
 test "a limit that isn't met raises the floor, and the report says what it costs" with scenarios {
-  tiers = `[{"fee_cents":3500},{"over_cents":1000000,"fee_cents":15000}]`
-  payables = `"floor_cents":500000,"overdraft":{"interest_percent":18,"tiers":` + tiers + "}"
   stdout = """
     account   days     floor $    target $  fees $/day  idle $/day  cost $/day  at floor $/day  overdrafts/yr  limit  unlimited $  limit $/yr
     payroll     12  218,408.63  218,408.63      0.0964     26.9271     27.0235         27.0235           1.00   1.00       810.77    8,761.68
@@ -515,7 +518,7 @@ test "a limit that isn't met raises the floor, and the report says what it costs
   with_tool(() => {
     write_accounts([
       ("payroll", limited_to("1"), payroll_days),
-      ("payables", payables, payables_days),
+      ("payables", payables_terms, payables_days),
       ("slack", limited_to("31"), payroll_days),
       ("exact", limited_to("30.44"), payroll_days),
     ])
@@ -524,9 +527,14 @@ test "a limit that isn't met raises the floor, and the report says what it costs
   })
 }
 
-test "the target is above the raised floor if that's cheaper" with scenarios {
+fn dips_days() -> Text {
   var lines = "2026-03-02,-50000\n2026-03-03,-3000000\n2026-03-04,-3000000\n2026-03-05,-20000000\n"
   for day in 6..=28 { lines += "2026-03-{day.zero_pad(2)},1000\n" }
+  lines
+}
+
+test "the target is above the raised floor if that's cheaper" with scenarios {
+  lines = dips_days()
   stdout = """
     account  days     floor $    target $  fees $/day  idle $/day  cost $/day  at floor $/day  overdrafts/yr  limit  unlimited $  limit $/yr
     dips       27   29,163.82   34,302.34      1.4927      4.2291      5.7218          6.4727          15.57  30.00       648.82      639.12
@@ -661,5 +669,169 @@ test "179 days are too short for a limit and 180 aren't, counting quiet ones" wi
     run = run_command(command)
     expect run.exit_code == 0
     expect run.stderr == too_short("short", 179) + notice("gap", 224) + too_short("gap", 177)
+  })
+}
+
+const rent_days = "2026-03-02,-105000\n2026-03-03,0\n2026-03-04,0\n2026-03-05,20000\n2026-03-06,0\n"
+const escrow_days = "2026-03-02,5000\n2026-03-03,-12000\n2026-03-04,70000\n"
+
+fn petty_days() -> Text {
+  var lines = "2026-03-02,-2500\n"
+  for day in 1..30 { lines += "{date_after(day)},0\n" }
+  lines
+}
+
+test "a step rounds each target, and the row has the rounded target's figures" with scenarios {
+  stdout = """
+    account   days    floor $   target $  fees $/day  idle $/day  cost $/day  at floor $/day  overdrafts/yr
+    payables     7   5,000.00  26,500.00      0.1176      3.2671      3.3847         29.5080           1.21
+    payroll     12       0.00     800.00      2.9206      0.0986      3.0192         11.6667          30.46
+    rent         5       0.00   1,400.00      0.0030      0.1726      0.1756          7.0000           0.03
+    escrow       3  25,000.00  25,000.00      0.0000      3.0822      3.0822          3.0822           0.00
+
+    """
+  with_tool(() => {
+    write_accounts([
+      ("payables", payables_terms, payables_days),
+      ("payroll", flat_fee, payroll_days),
+      ("rent", flat_fee, rent_days),
+      ("escrow", "\"floor_cents\":2500000,{flat_fee}", escrow_days),
+    ])
+    expect run_command("accounts.json flows --rate 4.5 --step-cents 10000")
+      == CommandResult { stdout }
+  })
+}
+
+test "a large step rounds up where the nearer multiple would overdraw" with scenarios {
+  stdout = """
+    account   days   floor $   target $  fees $/day  idle $/day  cost $/day  at floor $/day  overdrafts/yr
+    payables     7  5,000.00  27,000.00      0.0672      3.3288      3.3960         29.5080           0.69
+    payroll     12      0.00   1,000.00      2.9167      0.1233      3.0400         11.6667          30.42
+    rent         5      0.00   2,000.00      0.0000      0.2466      0.2466          7.0000           0.00
+    petty       30      0.00   1,000.00      0.0000      0.1233      0.1233          1.1667           0.00
+
+    """
+  with_tool(() => {
+    write_accounts([
+      ("payables", payables_terms, payables_days),
+      ("payroll", flat_fee, payroll_days),
+      ("rent", flat_fee, rent_days),
+      ("petty", flat_fee, petty_days()),
+    ])
+    expect run_command("accounts.json flows --rate 4.5 --step-cents 100000")
+      == CommandResult { stdout }
+  })
+}
+
+test "a small step rounds down where the two costs look the same" with scenarios {
+  stdout = """
+    account   days   floor $   target $  fees $/day  idle $/day  cost $/day  at floor $/day  overdrafts/yr
+    payables     7  5,000.00  26,520.00      0.1151      3.2696      3.3847         29.5080           1.19
+    rent         5      0.00   1,390.00      0.0042      0.1714      0.1756          7.0000           0.04
+    dips        27      0.00     650.00      3.8906      0.0801      3.9707          5.1852          40.57
+
+    """
+  with_tool(() => {
+    write_accounts([
+      ("payables", payables_terms, payables_days),
+      ("rent", flat_fee, rent_days),
+      ("dips", flat_fee, dips_days()),
+    ])
+    expect run_command("accounts.json flows --rate 4.5 --step-cents 500")
+      == CommandResult { stdout }
+  })
+}
+
+test "a raised floor is a multiple of the step, and so is a target above it" with scenarios {
+  stdout = """
+    account   days     floor $    target $  fees $/day  idle $/day  cost $/day  at floor $/day  overdrafts/yr  limit  unlimited $  limit $/yr
+    payroll     12  218,500.00  218,500.00      0.0953     26.9384     27.0337         27.0337           0.99   1.00       800.00    8,765.29
+    dips        27   29,200.00   34,300.00      1.4930      4.2288      5.7218          6.4652          15.57  30.00       700.00      637.51
+    payables     7    5,000.00   26,500.00      0.1176      3.2671      3.3847         29.5080           1.21   2.00    26,500.00        0.00
+
+    Limits hold $251,300.00 more, and cost $9,402.80 a year.
+
+    """
+  with_tool(() => {
+    write_accounts([
+      ("payroll", limited_to("1"), payroll_days),
+      ("dips", limited_to("30"), dips_days()),
+      ("payables", payables_terms, payables_days),
+    ])
+    stderr = too_short("payroll", 12) + too_short("dips", 27) + too_short("payables", 7)
+    expect run_command("accounts.json flows --rate 4.5 --step-cents 10000 --max-overdrafts 2")
+      == CommandResult { stdout, stderr }
+  })
+}
+
+test "a limit is met or missed by the rounded target" with scenarios {
+  stdout = """
+    account   days    floor $   target $  fees $/day  idle $/day  cost $/day  at floor $/day  overdrafts/yr  limit  unlimited $  limit $/yr
+    payables     7  26,600.00  26,600.00      0.1055      3.2795      3.3850          3.3850           1.09   1.20    26,500.00        0.11
+    rent         5       0.00   1,400.00      0.0030      0.1726      0.1756          7.0000           0.03   0.03     1,400.00        0.00
+    petty       30       0.00     100.00      0.0000      0.0123      0.0123          1.1667           0.00      -            -           -
+
+    Limits hold $100.00 more, and cost $0.11 a year.
+
+    """
+  with_tool(() => {
+    write_accounts([
+      ("payables", "\"max_overdrafts_per_year\":1.2,{payables_terms}", payables_days),
+      ("rent", limited_to("0.03"), rent_days),
+      ("petty", flat_fee, petty_days()),
+    ])
+    stderr = too_short("payables", 7) + too_short("rent", 5)
+    expect run_command("accounts.json flows --rate 4.5 --step-cents 10000")
+      == CommandResult { stdout, stderr }
+  })
+}
+
+test "a step of 1 is the same as no step" with scenarios {
+  stdout = """
+    account   days     floor $    target $  fees $/day  idle $/day  cost $/day  at floor $/day  overdrafts/yr  limit  unlimited $  limit $/yr
+    payroll     12  218,408.63  218,408.63      0.0964     26.9271     27.0235         27.0235           1.00   1.00       810.77    8,761.68
+    payables     7    5,000.00   26,524.16      0.1146      3.2701      3.3847         29.5080           1.18      -            -           -
+
+    Limits hold $217,597.86 more, and cost $8,761.68 a year.
+
+    """
+  option = each("", " --step-cents 1", " --step-cents 500 --step-cents=1")
+  with_tool(() => {
+    write_accounts([
+      ("payroll", limited_to("1"), payroll_days),
+      ("payables", payables_terms, payables_days),
+    ])
+    stderr = too_short("payroll", 12)
+    expect run_command("accounts.json flows --rate 4.5{option}") == CommandResult { stdout, stderr }
+  })
+}
+
+test "a floor that isn't a multiple stays the target if the next one costs more" with scenarios {
+  with_tool(() => {
+    write_file("accounts.json", "[\{\"name\":\"tax\",\"floor_cents\":5000001,{flat_fee}}]")
+    step = each(10_000, 100_000_000)
+    expect run_command("{command} --step-cents {step}") == CommandResult { stdout: tax_report }
+  })
+}
+
+test "a bad --step-cents is refused" with scenarios {
+  value = each(
+    " 0",
+    " 100000001",
+    " -1",
+    "=-100",
+    " 2.5",
+    " 1,000",
+    " 1e3",
+    " $5",
+    " {"9".repeat(20)}",
+    "=",
+    "",
+  )
+  with_tool(() => {
+    write_accounts([("payroll", flat_fee, payroll_days)])
+    refused = run_command("accounts.json flows --rate 4.5 --step-cents{value}")
+    expect refused.exit_code == 2 and refused.stdout == ""
+    expect refused.stderr.lines()[0].contains("--step-cents")
   })
 }

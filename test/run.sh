@@ -33,6 +33,9 @@ expect_exit 0 "$PROGRAM" --max-overdrafts 0.02 accounts.json flows --rate 3.65
 expect_text out 'Limits hold $1.98 more'
 expect_text err 'ops: the history is too short'
 
+expect_exit 0 "$PROGRAM" --step-cents 10000 accounts.json flows --rate 3.65
+expect_text out ' 1,400.00 '
+
 echo '2026-03-04,-12.50' >> flows/ops.csv
 expect_exit 1 "$PROGRAM" accounts.json flows --rate 3.65
 diff expected out
