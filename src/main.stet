@@ -98,7 +98,9 @@ fn Run.tune(edit self, account: Account, histories: Path, rate: Percent, step: S
 
   // It either gets the row that it was tuned to, or is left out with a message.
   claim if tuning.tune called {
-    last tuning.tune returned row and @tunings == old @tunings + [row]
+    last tuning.tune returned row
+      and @tunings == old @tunings + [row]
+      and is_row_for(row, account, none)
   } else {
     @tunings == old @tunings and not @is_complete and Log.line called
   }

@@ -72,10 +72,36 @@ fn tune_from(name: Str, model: Model, least: Balance) -> Tuning {
   Tuning { name, days: model.flows.size, floor, target, limit: none }
 }
 
+// Whether a target is no lower than the floor, and costs no more.
+spec fn keeps_to(floor: Quote, target: Quote) -> Bool {
+  target.balance >= floor.balance
+    and target.fees.units + target.idle.units <= floor.fees.units + floor.idle.units
+}
+
 // Rounds the target to the cheaper of the multiples on either side of it, or down on a tie. The
 // rules about the floor come first, so the target may be left at a floor that isn't a multiple.
 fn Tuning.rounded(self, model: Model, step: Step) -> Tuning {
   require @limit is none
+
+  claim result.name == @name and result.days == @days and result.limit is none
+  claim result.floor == @floor
+  claim if @target.balance % step == 0 { result == self }
+
+  // The target is one of the two multiples unless both are ruled out, and is then the floor. Of
+  // those that aren't ruled out, none is cheaper, and none that's lower is as cheap.
+  spec down = @target.balance / step * step
+  claim if @target.balance % step != 0 {
+    choices = [quote(model, down), quote(model, down + step)]
+    if choices.any(choice => keeps_to(@floor, choice)) {
+      choices.has(result.target) and every choice in choices {
+        if keeps_to(@floor, choice) {
+          (result.target.total(), result.target.balance) <= (choice.total(), choice.balance)
+        }
+      }
+    } else {
+      result.target == @floor
+    }
+  }
 
   excess = @target.balance % step
   if excess == 0 { return self }
@@ -91,6 +117,18 @@ pub fn tune(account: Account, flows: Flows, rate: Percent, step: Step = 1) -> Tu
   spec given = Model { flows, overdraft: account.overdraft, rate }
   claim result.name == account.name and result.days == flows.size
   claim result.target.balance >= account.floor_cents
+
+  // Each figure in the row is that of the balance that's shown with it.
+  claim result.floor == quote(given, result.floor.balance)
+  claim result.target == quote(given, result.target.balance)
+  claim if result.limit is some(limit) { limit.unlimited == quote(given, limit.unlimited.balance) }
+
+  // The only target that isn't a round amount is the mandated floor, and a step of 1 rounds
+  // nothing.
+  claim result.target.balance % step == 0 or result.target.balance == account.floor_cents
+  claim if step == 1 {
+    result.target == tune_from(account.name, given, result.floor.balance).target
+  }
 
   // The account is tuned just as if the floor that's shown were its mandated one.
   spec from_floor = tune_from(account.name, given, result.floor.balance).rounded(given, step)
