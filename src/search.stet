@@ -135,8 +135,10 @@ pub fn least_balance_within(
   while high - low >= 2 {
     invariant too_low / step <= low < high <= model.safe_balance().ceil_div(step)
 
-    // `high` always meets the limit, and `low` never does.
+    // `high` always meets the limit.
     invariant model.overdrafts_at(high * step) <= limit
+
+    // `low` never does.
     invariant model.overdrafts_at(max(low * step, too_low)) > limit
 
     middle = (low + high) / 2
