@@ -87,6 +87,33 @@ The last three columns and the last line appear if the option is given or any ac
 rise in `cost $/day` over that target's, and is never below 0.00. An account with no limit has `-`
 in all three. The last line adds up the extra cash that the limits hold, and what they cost.
 
+## Round amounts
+
+`--step-cents N` gives targets in multiples of N cents. N is a whole number from 1 to 100000000, and
+a step of 1 changes nothing.
+
+    tmp/main example/accounts.json example/flows --rate 4.5 --step-cents 10000
+
+```
+account   days    floor $   target $  fees $/day  idle $/day  cost $/day  at floor $/day  overdrafts/yr
+payables    12   5,000.00  25,900.00      0.1263      3.1932      3.3195         29.6981           1.30
+payroll     12       0.00     800.00      2.9206      0.0986      3.0192         11.6667          30.46
+escrow      12  25,000.00  25,000.00      0.0000      3.0822      3.0822          3.0822           0.00
+```
+
+The exact target is found first. Unless it's a multiple, it's rounded down or up, whichever shows
+the lower `cost $/day`, and down on a tie. The row's costs and overdrafts are those of the rounded
+target. With a large step, it can cost much more than the exact one, and overdraw far more often.
+
+**The floor comes before a round amount.** A target is never rounded to below the floor, or to a
+multiple that costs more than the floor. If that rules out both multiples, the target is the floor,
+even if it isn't a multiple. So an account that needs no more than its floor of $50,000.01 stays
+there with a step of 10000, since $50,100.00 would cost more.
+
+With a limit, `unlimited $` is rounded in the same way, and it's that figure which meets the limit
+or doesn't. If it doesn't, the floor is raised to the least multiple that does, and the account is
+tuned and rounded from there. `limit $/yr` and the last line go by the rounded figures.
+
 ## The model
 
 Every day starts at the target, which forgoes a 365th of the yearly rate. The day's flow is like one
@@ -99,17 +126,26 @@ It finds the bottom of each dip by Newton's method, on whole cents.
 
 Proved, for every input:
 - The target chosen for an account is a whole number of cents, and is never below the floor that was
-  read for that account. If it's above the floor, it's at most twice the largest outflow.
+  read for that account. If the exact target is above the floor, it's at most twice the largest
+  outflow.
 - Its cost, rounded as in the report, is never greater than that of the floor that's shown, and the
-  two are priced in the same way. They're compared on every run, and the floor is kept unless the
-  target is cheaper.
-- The search always ends, and what it finds is the target whenever the saving shows in the report.
+  two are priced in the same way. They're compared on every run, and the floor is kept if the target
+  would cost more.
+- The search always ends, and what it finds is the exact target whenever the saving shows in the
+  report. Otherwise the floor is.
+- An exact target that's a multiple of the step stands, so a step of 1 rounds nothing. Any other
+  becomes the cheaper of the two multiples around it, or the lower on a tie, leaving out one that's
+  below the floor or costs more than the floor. If that leaves neither, it becomes the floor. A
+  target that isn't a multiple is always the mandated floor.
+- The costs and overdrafts of a row's target, floor and unlimited target are each priced at that
+  very balance.
 - Each row has its account's own limit, or else the option's, and no more overdrafts a year than
   that. For a target above a raised floor, this is checked on every call.
 - A limit never lowers the target or the floor that the account would get without it. One that's
   already met changes neither of them, nor their costs and overdrafts.
-- Any other limit, even 0, raises the floor to a balance that meets it where a cent less doesn't,
-  and the account is tuned as if that were its mandated floor.
+- Any other limit, even 0, raises the floor to a multiple of the step that meets it, where a step
+  less doesn't or is below the unlimited target. The account is tuned as if that were its mandated
+  floor. With no step given, a step is a cent.
 - A limit's yearly cost is 365 times the rise over the daily cost of the target that the account
   would get without it, to the nearest cent with halves up, or 0 if there's no rise.
 - A history line that's a real date, a comma and signed whole cents is added to its own day and no
@@ -122,7 +158,8 @@ Proved, for every input:
 - A line that was counted is remembered, so any later copy of it is refused. Adding a 0 for a date
   that's already quiet leaves the flows that are priced exactly as they were.
 - Each account is tuned by its own floor and fees, the history that was read for it, and the rate
-  that was given. No two accounts share a name, and a refused accounts file gives no report.
+  and step that were given. No two accounts share a name, and a refused accounts file gives no
+  report.
 - If a run that read the accounts exits with 0, no line was skipped, and the table was made from a
   row for every account, in order.
 
@@ -134,12 +171,12 @@ Only tested:
 - That the costs and slopes are right, against worked cases, numerical integration and differences,
   and that costs are rounded to the nearest $0.0001.
 - That overdrafts a year are right, and are rounded with halves up. That more cash never overdraws
-  more often, which is why no balance below a raised floor meets the limit.
-- That no other balance that keeps to the floor and the limit is cheaper than the target by over
-  0.01%, before rounding. Small accounts are checked by trying every cent, and large ones by bounds
-  that cover every cent. The tests include lifelike years at the rates where two dips tie, and dips
-  that are very narrow or very close together. The bound that the search relies on is only tested
-  too.
+  more often, which is why no multiple below a raised floor meets the limit.
+- That no other balance that keeps to the floor and the limit is cheaper than the exact target by
+  over 0.01%, before costs are rounded. With a step, that leaves out balances below a raised floor.
+  Small accounts are checked by trying every cent, and large ones by bounds that cover every cent.
+  The tests include lifelike years at the rates where two dips tie, and dips that are very narrow or
+  very close together. The bound that the search relies on is only tested too.
 - Which mistakes in the accounts file or the command line are refused, and how the rest is read.
   That a run with valid input succeeds, and that an account with a usable history gets a row.
 - That a quiet date's 0 changes nothing when it's written in the middle of a history.
@@ -149,4 +186,4 @@ Only tested:
   uncounted dates and short histories, the wording of messages, and the other exit codes.
 
 Overflow is checked at run time. 200 accounts with ten years of history each take about ten seconds,
-with or without limits, and less where their floors are high.
+with or without limits or a step, and less where their floors are high.

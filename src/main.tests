@@ -80,6 +80,23 @@ test "the example can be run with a limit" with scenarios {
   })
 }
 
+test "the example can be run with a step" with scenarios {
+  // This is the third example in README.md.
+  stdout = """
+    account   days    floor $   target $  fees $/day  idle $/day  cost $/day  at floor $/day  overdrafts/yr
+    payables    12   5,000.00  25,900.00      0.1263      3.1932      3.3195         29.6981           1.30
+    payroll     12       0.00     800.00      2.9206      0.0986      3.0192         11.6667          30.46
+    escrow      12  25,000.00  25,000.00      0.0000      3.0822      3.0822          3.0822           0.00
+
+    """
+  with_tool(() => {
+    write_file("accounts.json", example_accounts)
+    for (name, lines) in example_flows { write_file("flows/{name}", lines) }
+    expect run_command("accounts.json flows --rate 4.5 --step-cents 10000")
+      == CommandResult { stdout }
+  })
+}
+
 test "exports that overlap give the same report, and each repeat is reported" with scenarios {
   with_tool(() => {
     write_file("accounts.json", example_accounts)

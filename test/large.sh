@@ -47,9 +47,23 @@ check_limited_report() {
     END { exit bad || rows != accounts || !adds_up }' before -
 }
 
+# Checks that with a step and that limit, each of $1 rows keeps to the rules, and has a round
+# target or else its mandated floor.
+check_rounded_report() {
+  "$PROGRAM" accounts.json flows --rate 4.5 --max-overdrafts 1 --step-cents 10000 > rounded
+  tr -d ',.' < rounded | awk -v accounts="$1" '
+    /^a[0-9]/ {
+      floor = rows++ * 100001
+      is_round = $4 % 10000 == 0 || $4 == floor
+      if (!is_round || $4 < $11 || $11 < floor || $7 > $8 || $9 > 100) { print "bad row: " $0; bad = 1 }
+    }
+    END { exit bad || rows != accounts }'
+}
+
 make_input 200 10
 check_report 200 3650
 check_limited_report 200
+check_rounded_report 200
 
 make_input 1 1000
 check_report 1 365240
