@@ -124,48 +124,50 @@ It finds the bottom of each dip by Newton's method, on whole cents.
 
 ## What's proved, and what's only tested
 
-Proved, for every input:
-- The target chosen for an account is a whole number of cents, and is never below the floor that was
-  read for that account. If the exact target is above the floor, it's at most twice the largest
-  outflow.
-- Its cost, rounded as in the report, is never greater than that of the floor that's shown, and the
-  two are priced in the same way. They're compared on every run, and the floor is kept if the target
-  would cost more.
-- The search always ends, and what it finds is the exact target whenever the saving shows in the
-  report. Otherwise the floor is.
-- An exact target that's a multiple of the step stands, so a step of 1 rounds nothing. Any other
-  becomes the cheaper of the two multiples around it, or the lower on a tie, leaving out one that's
-  below the floor or costs more than the floor. If that leaves neither, it becomes the floor. A
-  target that isn't a multiple is always the mandated floor.
-- The costs and overdrafts of a row's target, floor and unlimited target are each priced at that
-  very balance.
+The rules below are proved for every input, unless the run crashes. **That the costs and overdrafts
+are right, and that the target is the cheapest, are only tested.** The rules take those figures as
+the model gives them. The *exact target* is the one before any rounding to a step.
+
+Targets:
+- A target is a whole number of cents, and is never below the floor that was read for its account.
+- It never costs more than the floor that's shown. The two costs are compared on every run, rounded
+  as in the report, and the floor is kept if the target would cost more.
+- The search always ends. What it finds is the exact target if the saving shows in the report, and
+  otherwise the floor is. An exact target above the floor is at most twice the largest outflow.
+
+Round amounts:
+- An exact target that's a multiple of the step stands, so a step of 1 rounds nothing.
+- Any other goes to the cheaper of the two multiples around it, or the lower on a tie. A multiple is
+  ruled out if it's below the floor or costs more than the floor. If both are, the floor is used.
+- A target that isn't a multiple is always the mandated floor.
+
+Limits:
 - Each row has its account's own limit, or else the option's, and no more overdrafts a year than
-  that. For a target above a raised floor, this is checked on every call.
-- A limit never lowers the target or the floor that the account would get without it. One that's
-  already met changes neither of them, nor their costs and overdrafts.
-- Any other limit, even 0, raises the floor to a multiple of the step that meets it, where a step
-  less doesn't or is below the unlimited target. The account is tuned as if that were its mandated
-  floor. With no step given, a step is a cent.
-- A limit's yearly cost is 365 times the rise over the daily cost of the target that the account
-  would get without it, to the nearest cent with halves up, or 0 if there's no rise.
-- A history line that's a real date, a comma and signed whole cents is added to its own day and no
-  other, unless it repeats a counted line, or it or the day's total would pass 10^15 cents. A blank
-  line or the header changes nothing. Every other line is refused, changes nothing, and has a
-  message of its own.
-- Each date that has a counted line is handed to the pricing exactly once, and so is a 0 for each
-  missing date in a run of one to four between two such dates. No other day is. The dates in longer
-  runs are counted exactly, for the notice.
-- A line that was counted is remembered, so any later copy of it is refused. Adding a 0 for a date
-  that's already quiet leaves the flows that are priced exactly as they were.
-- Each account is tuned by its own floor and fees, the history that was read for it, and the rate
-  and step that were given. No two accounts share a name, and a refused accounts file gives no
-  report.
+  that. For a target above a raised floor, this is checked on every run, and a miss would stop it.
+- A row's overdrafts are those of the target that it shows. That its costs are too is only tested.
+- A limit never lowers a target or a floor. One that's already met changes neither of them, nor
+  their costs and overdrafts.
+- Any other limit, even 0, raises the floor to a multiple of the step that meets it. One step less
+  would miss the limit, or be below the unlimited target. The account is then tuned as if that were
+  its mandated floor.
+- The formula for a limit's yearly cost gives 365 times the rise in the daily cost, to the nearest
+  cent with halves up, or 0 if there's no rise.
+
+Histories:
+- A line with a real date, a comma and signed whole cents is added to its own day and no other,
+  unless it repeats a counted line, or it or the day's total would pass 10^15 cents.
+- A blank line or the header changes nothing. Every other line that isn't added is skipped, changes
+  nothing, and has a message of its own. That includes any later copy of a counted line.
+- The days that are priced are each date with a counted line, once, and a 0 for each date in a run
+  of one to four missing between two of those. The dates in longer runs are counted exactly, for the
+  notice.
+- Adding a 0 at the end, for a date that's already quiet, changes none of the days that are priced.
+
+The whole run:
+- Each account is tuned with the rate and step that were read from the command line.
+- No two accounts share a name, and a refused accounts file gives no report.
 - If a run that read the accounts exits with 0, no line was skipped, and the table was made from a
   row for every account, in order.
-
-The proofs start at the decoded accounts and the lines of a history, and stop at the rows that are
-handed to the table. They say nothing of what a daily cost or a chance of overdraft comes to, or of
-a run that panics.
 
 Only tested:
 - That the costs and slopes are right, against worked cases, numerical integration and differences,
@@ -177,13 +179,17 @@ Only tested:
   Small accounts are checked by trying every cent, and large ones by bounds that cover every cent.
   The tests include lifelike years at the rates where two dips tie, and dips that are very narrow or
   very close together. The bound that the search relies on is only tested too.
-- Which mistakes in the accounts file or the command line are refused, and how the rest is read.
-  That a run with valid input succeeds, and that an account with a usable history gets a row.
+- Which mistakes in the accounts file or the command line are refused, and how the rest is read,
+  including that the step is a cent if none is given. That a run with valid input succeeds, and that
+  an account with a usable history gets a row.
+- That each account is priced with its own fees and the whole of its own history: finding the file,
+  reading each line, and passing on what was read. That a file which fails partway, or is a link out
+  of its folder, gives no target. It's the runtime that refuses the link.
 - That a quiet date's 0 changes nothing when it's written in the middle of a history.
-- Finding each account's history file, and passing on each of its lines. That a file which fails
-  partway, or is a link out of its folder, gives no target. It's the runtime that refuses the link.
-- Printing the table, when it has the limit columns, and the totals in its last line. The notices of
-  uncounted dates and short histories, the wording of messages, and the other exit codes.
+- Printing the table: which figure goes in each column, which two costs `limit $/yr` compares, when
+  the limit columns appear, and the totals in the last line.
+- The notices of uncounted dates and short histories, the wording of messages, and the other exit
+  codes.
 
 Overflow is checked at run time. 200 accounts with ten years of history each take about ten seconds,
 with or without limits or a step, and less where their floors are high.
