@@ -47,3 +47,50 @@ itself has none of them, and README.md now says that these jobs are only tested.
 - Forgetting a long history once its lines have been read.
 - Working out `limit $/yr` from the floor and not the target, when the table is printed.
 - Using a step of 5 when none is given.
+
+## 2027-01-07, a second look
+
+**One bug found.** It needs unlucky timing, but gives a wrong target with no warning.
+
+### Bug: a history that's overwritten during the run can give a row from a mix of both versions
+- **Input.** `accounts.json` is `[{"name":"a","overdraft":{"tiers":[{"fee_cents":3500}]}}]`. The
+  files `x` and `y` each have a line for each of 3,650 days from 2017-01-01, which is 73,000 bytes.
+  `x` has 300 days of -1000000 and then 3,350 of 10000000, and `y` has the 300 last. Run
+  `tmp/main accounts.json flows --rate 4.5` repeatedly, while this stands in for an export job:
+  `timeout 60 sh -c 'while :; do cp x flows/a.csv; cp y flows/a.csv; done'`.
+- **The right answer.** Either file gives a target of $12,112.32, with 0.52 overdrafts a year. So
+  it's that row, or else no target, a message and exit code 1, as 810 of the 3,203 runs gave.
+  README.md says that an account is priced with the whole of its own history.
+- **What it did.** 36 runs showed all 3,650 days and a row that neither file gives, with no message
+  and exit code 0. In 17 of them the target was **$0.00, with no cost and 0.00 overdrafts a year**,
+  and in 16 it was $12,418.30. No version of the file, even half written, had those 3,650 days.
+- **How often.** Another 30 seconds of that loop gave no such row. It was never seen with a history
+  of 7,300 bytes, or with one replaced by `mv`. With 146,000 bytes, it was about 45% of the runs.
+
+### What else was tried
+- 20,000 accounts full of ties: a few repeated amounts from a cent to 10^15, limits at and a
+  hundredth below a level stretch of overdrafts, floors a cent from a step, and falling fees. All
+  agreed with a separate model. Each row was also the same as with its raised floor mandated and the
+  accounts reversed, and `unlimited $` was the target of a run with no limit.
+- The 23 given cases, and a reading of the code against the earlier tickets.
+- Numbers that would wrap at 64 bits, huge exponents, escaped field names, JSON of the wrong shape,
+  and exports joined with `cat`.
+- 200,000 skipped lines with standard error stalled, full or closed, or appended to the history
+  (5,000 lines). Accounts from a pipe that stalls for 35 s. A pipe or a folder as a history.
+- Times for 60 mixes of flows, fees and rates over ten years, and for 50,000 accounts (5 s).
+
+### For the owner to decide
+These aren't counted as bugs. Each run has `--rate 4.5`, and the first three have one fee of $35.
+
+1. **A history that's only partly written looks whole, even if it ends at a line's end.** The first
+   3,000 lines of `y` above, with `--max-overdrafts 0`, give $0.00 and exit code 0. The report
+   doesn't show a history's last date, and README.md warns only of a cut inside an amount.
+2. **A payment that's returned and sent again on one day vanishes.** After `2026-03-02,0`, the lines
+   -1845000, 1845000 and -1845000 for 2026-03-03 give $0.00, where the day's net gives $23,278.13.
+   The third is reported as a repeat, and the exit code is 1.
+3. **Another account's export in the same file is netted against this one, and exits with 0.** Its
+   header is passed over. So `2026-03-02,0` and `2026-03-03,-1845000`, then a second `date,cents`,
+   `2026-03-02,5` and `2026-03-03,1845000`, give $0.00 and not $23,278.13, with no message.
+4. **A run can take ten times README.md's "about ten seconds".** 200 accounts that pay $20,000 to
+   $56,000 on every weekday for ten years, with no floor and 18% interest, took 18 s with one tier,
+   41 s with five and 104 s with ten.
