@@ -1,6 +1,7 @@
 // These tests run the real main on a simulated machine.
 import file_details
 import json
+import sim
 import time
 import server/scenarios { CommandResult, run_command, start_command, write_file }
 import ./accounts { Schedule, Tier }
@@ -412,6 +413,57 @@ test "a history that can't be read to its end gives no target" with scenarios {
 
     // More than the opening and the first read were made to fail.
     expect lost_ops >= 4
+  })
+}
+
+// Runs `command`, and calls `change` just before its file operation of that number. Returns none if
+// the run has too few.
+fn run_changing(operation: Int, change: concurrent fn()) -> CommandResult? {
+  (run, changed) =
+    sim.pause_at_file_operation(operation, 1m, () => run_command(command), _ => change())
+  changed.map(_ => run)
+}
+
+const ops_changed = CommandResult {
+  exit_code: 1,
+  stdout: tax_report,
+  stderr: "tuner: no target for ops: flows/ops.csv: it has changed since it was read\n",
+}
+
+// Returns 3,650 days from 2017-01-01, with payments on the 300 that begin at `first_payment`.
+fn ten_years(first_payment: Int) -> Text {
+  var lines = ""
+  for day in 0..3650 {
+    date = time.Date.of(2017, 1, 1)?.plus_days(day) else panic("that's within the calendar")
+    lines += "{date},{if 0 <= day - first_payment < 300 { -1_000_000 } else { 10_000_000 }}\n"
+  }
+
+  lines
+}
+
+test "ten years are tuned alike, whether the payments come first or last" with scenarios {
+  stdout = """
+    account   days  floor $   target $  fees $/day  idle $/day  cost $/day  at floor $/day  overdrafts/yr
+    early    3,650     0.00  12,112.32      0.0499      1.4933      1.5432          2.8767           0.52
+    late     3,650     0.00  12,112.32      0.0499      1.4933      1.5432          2.8767           0.52
+
+    """
+  with_tool(() => {
+    expect run_on([("early", ten_years(0)), ("late", ten_years(3350))]) == CommandResult { stdout }
+  })
+}
+
+test "a history that's overwritten during the run doesn't lose its payments" with scenarios {
+  (early, late) = (ten_years(0), ten_years(3350))
+  with_tool(() => {
+    write_file("flows/ops.csv", late)
+    undisturbed = run_command(command)
+    var operation = 1
+    while run_changing(operation, () => write_file("flows/ops.csv", early)) is some(run) {
+      expect run == undisturbed or run == ops_changed
+      write_file("flows/ops.csv", late)
+      operation += 1
+    }
   })
 }
 
