@@ -467,6 +467,57 @@ test "a history that's overwritten during the run doesn't lose its payments" wit
   })
 }
 
+// Each day's flow, or none for a line that's skipped.
+type Version = List<i32?> where it.size <= 4
+
+// The lines are padded, so that they come in different reads.
+fn padded_lines(version: Version) -> Text {
+  var lines = ""
+  for day, cents in version {
+    amount = cents.map(flow => "{flow}") else "oops"
+    lines += "{date_after(day)},{amount}".pad_end(40_000) + "\n"
+  }
+
+  lines
+}
+
+type Writer = in_place | keeping_time | by_rename
+
+fn Writer.replace_ops(self, contents: Str) {
+  match self {
+    :in_place => write_file("flows/ops.csv", contents)
+    :keeping_time =>
+      scenarios.main_host().edit_disk(disk => { disk.files["flows/ops.csv"] = copy contents.bytes })
+    :by_rename => io.save("flows/ops.csv", contents)
+  }
+}
+
+test "a history that changes at any point is tuned as one version, or gets no target" (
+  before: Version,
+  after: Version,
+  writer: Writer,
+) with scenarios {
+  (first, second) = (padded_lines(before), padded_lines(after))
+  with_tool(() => {
+    write_file("flows/ops.csv", second)
+    with_second = run_command(command)
+    write_file("flows/ops.csv", first)
+    with_first = run_command(command)
+
+    // Renaming is what README.md advises, so it never costs the account its row.
+    may_refuse = first != second and writer is not :by_rename
+    var operation = 1
+    while run_changing(operation, () => writer.replace_ops(second)) is some(run) {
+      expect run == with_first or run == with_second or (may_refuse and run == ops_changed)
+      write_file("flows/ops.csv", first)
+      operation += 1
+    }
+
+    // It was changed at more points than the opening and the first read.
+    expect operation > 4
+  })
+}
+
 fn replace_ops_with_link(target: Path) {
   scenarios.remove_file("flows/ops.csv")
   file_details.make_symlink(target, "flows/ops.csv")
