@@ -29,6 +29,8 @@
     nine columns. With a step, both go by the rounded target.
 12. With a step of 1, every report is just as it is without `--step-cents`.
 13. A row's costs and overdrafts are those of the balances that it shows.
+14. A history that's seen to change while it's read never gives a row from a mix of its versions.
+    Nor does an accounts file.
 
 ## Other rules
 - Blank lines and a `date,cents` header are passed over without a report, wherever they are.
@@ -57,4 +59,6 @@
 - The limit columns and the last line are printed even if no account that has a limit gets a row.
 - An account's notice of a short history comes after its other messages. It's given even if the
   limit was already met, but not if the account gets no target.
+- A history that's refused because it changed has no messages for its lines. One that only grows
+  while it's read may be refused too.
 - A history file that's a link out of its folder isn't read, and its account gets no target.

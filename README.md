@@ -34,8 +34,7 @@ days count as days, and an overdraft counts even if it pays no fee.
 
 **A history** has a line such as `2026-03-02,-412550` for each day's net flow, which is negative
 when more went out than came in.
-A line that can't be read is reported on standard error with its number, and skipped. A file that was
-cut off in the middle of an amount can't be told from a whole one.
+A line that can't be read is reported on standard error with its number, and skipped.
 
 Lines with one date and different amounts are added up. A line that repeats the date and amount of
 one that was counted is reported and skipped, so exports that overlap don't count it twice. That
@@ -47,6 +46,16 @@ which are included in `days`. None of a longer run is counted, and nothing befor
 after the last. That means that **a quiet spell of five days or more needs its zeros.** An account
 with such runs gets one notice on standard error, with the number of dates that are uncounted. The
 notice doesn't change the exit code.
+
+**Write an export under another name, and then rename it.** A run then reads all of the old file or
+all of the new one. A history that's seen to change while it's read is either read again or refused.
+If it's refused, its account gets a message and no target, and the other accounts keep their rows.
+The accounts file is checked in the same way, and refusing it stops the run. The check has two
+limits, and either can give a wrong target with no message:
+- **Some changes leave no trace.** Each file is read twice and compared, so a writer that stalls
+  halfway through overwriting one can leave a mix that reads the same both times.
+- **A history that's only partly written looks whole,** if it stops at a line's end or in the middle
+  of an amount.
 
 | Exit code | Meaning |
 |-|-|

@@ -37,6 +37,9 @@ const exit_output_lost: u8 = 3
 // With fewer days than this, an account may overdraw far more often than its limit.
 const min_days_for_limit = 180
 
+// A spreadsheet may put this at the start of a history.
+const byte_order_mark = "\u{feff}"
+
 // `is_complete` is false once a line or an account has been left out.
 type Run { tunings: List<Tuning> = [], is_complete: Bool = true }
 
@@ -47,18 +50,28 @@ fn Run.leave_out(edit self, message: Str) {
   @is_complete = false
 }
 
+// Reads a whole file, and fails if it's seen to change. A rewrite needn't show in the file's size
+// or time, so it's read twice. A pipe can only be read once, and can't be rewritten.
+fn read_unchanged(path: Path) -> List<u8> {
+  file = io.open(path)
+  contents = file.read_all()
+  if file.stat().kind is :file and file.read_all() != contents { fail file.error(:changed) }
+
+  contents
+}
+
 fn Run.read_history(edit self, file: Path) -> History {
   // Each line that's skipped has a message of its own.
   claim Log.line.calls.size == History.add_line.calls.count(call => call.result is none)
   claim if History.add_line failed _ { not @is_complete }
 
-  var read_so_far = History.new(), line_number = 0
-  io.reader(file).each_line(line => {
-    line_number += 1
+  contents = read_unchanged(file)
+  var read_so_far = History.new()
+  for index, line in (contents.strip_prefix(byte_order_mark) else contents).lines() {
     read_so_far.add_line(line) catch problem {
-      @leave_out("{file}:{line_number}: skipped: {problem.message}")
+      @leave_out("{file}:{index + 1}: skipped: {problem.message}")
     }
-  })
+  }
 
   read_so_far
 }
@@ -135,6 +148,9 @@ spec fn has_row_for_each(rows: [Tuning], listed: [Account], default_limit: Overd
 }
 
 fn main() -> u8 {
+  // No file is read in a way that could mix two versions of it unnoticed.
+  claim never uses files except [read_unchanged]
+
   // Every row keeps to the floor that the accounts file gives for its name, and to the limit that
   // the file gives, or else the command line.
   claim before report.render(rows, _) {
@@ -165,7 +181,7 @@ fn main() -> u8 {
   }
 
   options = cli.read<Options>("tuner") catch e { return cli.report(e) }
-  listed = accounts.parse(io.read(options.accounts.path())) catch e {
+  listed = accounts.parse(read_unchanged(options.accounts.path())) catch e {
     complain(match e {
       io.Error(unreadable) => unreadable.unquoted()
       accounts.Invalid(invalid) => "{options.accounts.text()}: {invalid.reason}"

@@ -458,12 +458,14 @@ test "a history that's overwritten during the run doesn't lose its payments" wit
   with_tool(() => {
     write_file("flows/ops.csv", late)
     undisturbed = run_command(command)
-    var operation = 1
+    var operation = 1, refusals = 0
     while run_changing(operation, () => write_file("flows/ops.csv", early)) is some(run) {
-      expect run == undisturbed or run == ops_changed
+      if run == ops_changed { refusals += 1 } else { expect run == undisturbed }
       write_file("flows/ops.csv", late)
       operation += 1
     }
+
+    expect refusals > 0
   })
 }
 
@@ -483,12 +485,12 @@ fn padded_lines(version: Version) -> Text {
 
 type Writer = in_place | keeping_time | by_rename
 
-fn Writer.replace_ops(self, contents: Str) {
+fn Writer.replace(self, file: Path, contents: Str) {
   match self {
-    :in_place => write_file("flows/ops.csv", contents)
+    :in_place => write_file(file.display(), contents)
     :keeping_time =>
-      scenarios.main_host().edit_disk(disk => { disk.files["flows/ops.csv"] = copy contents.bytes })
-    :by_rename => io.save("flows/ops.csv", contents)
+      scenarios.main_host().edit_disk(disk => { disk.files[file.display()] = copy contents.bytes })
+    :by_rename => io.save(file, contents)
   }
 }
 
@@ -507,7 +509,7 @@ test "a history that changes at any point is tuned as one version, or gets no ta
     // Renaming is what README.md advises, so it never costs the account its row.
     may_refuse = first != second and writer is not :by_rename
     var operation = 1
-    while run_changing(operation, () => writer.replace_ops(second)) is some(run) {
+    while run_changing(operation, () => writer.replace("flows/ops.csv", second)) is some(run) {
       expect run == with_first or run == with_second or (may_refuse and run == ops_changed)
       write_file("flows/ops.csv", first)
       operation += 1
@@ -515,6 +517,33 @@ test "a history that changes at any point is tuned as one version, or gets no ta
 
     // It was changed at more points than the opening and the first read.
     expect operation > 4
+  })
+}
+
+test "an accounts file that changes at any point is read as one version, or refused"
+    with scenarios {
+  // The two floors come in different reads, and the versions are of one size.
+  first = accounts_file.replace("}},", "}},{" ".repeat(150_000)}")
+  second = first.replace("10000", "90000").replace("5000001", "4000001")
+  writer = each(Writer.in_place, Writer.keeping_time)
+  stderr = "tuner: accounts.json: it has changed since it was read\n"
+  with_tool(() => {
+    write_file("accounts.json", second)
+    with_second = run_command(command)
+    write_file("accounts.json", first)
+    var operation = 1, refusals = 0
+    while run_changing(operation, () => writer.replace("accounts.json", second)) is some(run) {
+      if run == CommandResult { exit_code: 2, stderr } {
+        refusals += 1
+      } else {
+        expect run == CommandResult { stdout: full_report } or run == with_second
+      }
+
+      write_file("accounts.json", first)
+      operation += 1
+    }
+
+    expect refusals > 0
   })
 }
 

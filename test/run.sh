@@ -36,6 +36,10 @@ expect_text err 'ops: the history is too short'
 expect_exit 0 "$PROGRAM" --step-cents 10000 accounts.json flows --rate 3.65
 expect_text out ' 1,400.00 '
 
+# The accounts may come from a pipe, which can't be read twice.
+expect_exit 0 sh -c 'cat accounts.json | "$PROGRAM" /dev/stdin flows --rate 3.65'
+diff expected out
+
 echo '2026-03-04,-12.50' >> flows/ops.csv
 expect_exit 1 "$PROGRAM" accounts.json flows --rate 3.65
 diff expected out
