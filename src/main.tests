@@ -143,14 +143,98 @@ test "the lines after some repeats still count" with scenarios {
   })
 }
 
-test "different amounts on one date are added up with no message" with scenarios {
+test "different amounts on one date are added up, with a notice" with scenarios {
   lines = "2026-03-02,-50000\n2026-03-02,-70000\n2026-03-03,-50000\n2026-03-02,-120000\n"
   stdout = """
     account  days  floor $  target $  fees $/day  idle $/day  cost $/day  at floor $/day  overdrafts/yr
     ops         2     0.00  3,193.35      0.0083      0.3937      0.4020         35.0000           0.09
 
     """
-  with_tool(() => { expect run_on([("ops", lines)]) == CommandResult { stdout } })
+  stderr = added_up("ops", 1, "2026-03-02")
+  with_tool(() => {
+    expect run_on([("ops", lines)]) == CommandResult { stdout, stderr }
+  })
+}
+
+fn added_up(name: Str, dates: Int, earliest: Str) -> Text {
+  counted = if dates == 1 { "1 date" } else { "{dates} dates" }
+  "tuner: {name}: lines were added up on {counted} (earliest {earliest})\n"
+}
+
+test "a midday figure that's left in gets the notice" with scenarios {
+  lines = "2026-03-02,0\n2026-03-03,-1000000\n2026-03-03,-1845000\n"
+  stdout = """
+    account  days  floor $   target $  fees $/day  idle $/day  cost $/day  at floor $/day  overdrafts/yr
+    ops         2     0.00  35,408.26      0.1265      4.3654      4.4919         17.5000           1.32
+
+    """
+  stderr = added_up("ops", 1, "2026-03-03")
+  with_tool(() => {
+    expect run_on([("ops", lines)]) == CommandResult { stdout, stderr }
+  })
+}
+
+test "another account's export gets the notice, even where the two cancel" with scenarios {
+  lines = "date,cents\n2026-03-02,0\n2026-03-03,-1845000\n"
+    + "date,cents\n2026-03-02,5\n2026-03-03,1845000\n"
+  stdout = """
+    account  days  floor $  target $  fees $/day  idle $/day  cost $/day  at floor $/day  overdrafts/yr
+    ops         2     0.00      0.00      0.0000      0.0000      0.0000          0.0000           0.00
+
+    """
+  stderr = added_up("ops", 2, "2026-03-02")
+  with_tool(() => {
+    expect run_on([("ops", lines)]) == CommandResult { stdout, stderr }
+  })
+}
+
+test "the notice counts dates, names the earliest, and is for its own account" with scenarios {
+  ops = "2026-03-06,-5000\n2026-03-06,-7000\n2026-03-06,-9000\n"
+    + "2026-03-04,-61000\n2026-03-04,20000\n2026-03-02,-300\n"
+  rent = "2026-03-02,0\n2026-03-03,-1845000\n"
+  stdout = """
+    account  days  floor $   target $  fees $/day  idle $/day  cost $/day  at floor $/day  overdrafts/yr
+    ops         5     0.00     555.70      0.0013      0.0685      0.0698         21.0000           0.01
+    rent        2     0.00  23,278.13      0.0776      2.8699      2.9475         17.5000           0.81
+
+    """
+  stderr = added_up("ops", 2, "2026-03-04")
+  with_tool(() => {
+    expect run_on([("ops", ops), ("rent", rent)]) == CommandResult { stdout, stderr }
+  })
+}
+
+test "a line of 0 is added up, and a skipped line isn't" with scenarios {
+  lines = "2026-03-02,-40000\n2026-03-02,-40000\n2026-03-03,-12.50\n2026-03-03,100\n"
+    + "2026-03-05,0\n2026-03-05,-90000\n"
+  stdout = """
+    account  days  floor $  target $  fees $/day  idle $/day  cost $/day  at floor $/day  overdrafts/yr
+    ops         4     0.00  1,205.24      0.0030      0.1486      0.1516         17.5000           0.03
+
+    """
+  stderr = "tuner: flows/ops.csv:2: skipped: {repeats}\n"
+    + "tuner: flows/ops.csv:3: skipped: {BadLine.dollars.reason}\n"
+    + added_up("ops", 1, "2026-03-05")
+  with_tool(() => {
+    expect run_on([("ops", lines)]) == CommandResult { exit_code: 1, stdout, stderr }
+  })
+}
+
+test "the notice comes after uncounted dates, and before a short history" with scenarios {
+  lines = "2026-03-02,0\n2026-03-03,-1000000\n2026-03-03,-1845000\n2026-03-20,-5000\n"
+  stdout = """
+    account  days    floor $   target $  fees $/day  idle $/day  cost $/day  at floor $/day  overdrafts/yr  limit  unlimited $  limit $/yr
+    ops         3  35,270.06  35,270.06      0.0964      4.3484      4.4448          4.4448           1.00   1.00    34,919.44        2.08
+
+    Limits hold $350.62 more, and cost $2.08 a year.
+
+    """
+  stderr = notice("ops", 16) + added_up("ops", 1, "2026-03-03") + too_short("ops", 3)
+  with_tool(() => {
+    write_accounts([("ops", flat_fee, lines)])
+    expect run_command("accounts.json flows --rate 4.5 --max-overdrafts 1")
+      == CommandResult { stdout, stderr }
+  })
 }
 
 test "a repeat is reported even if it's 0, or is written another way" with scenarios {
@@ -162,6 +246,7 @@ test "a repeat is reported even if it's 0, or is written another way" with scena
 
     """
   stderr = [4, 5].map(n => "tuner: flows/ops.csv:{n}: skipped: {repeats}\n").join("")
+    + added_up("ops", 1, "2026-03-02")
   with_tool(() => {
     expect run_on([("ops", lines)]) == CommandResult { exit_code: 1, stdout, stderr }
   })
