@@ -422,6 +422,12 @@ fn write_history(file: Str, lines: [Line]) -> (List<money.Flow>, Text, Int) {
   (flows.sorted(), messages, uncounted)
 }
 
+// Returns the days that have several counted lines, in order. No day's total is near the limit, so
+// that means several different amounts.
+fn days_added_up(lines: [Line]) -> List<Day> {
+  Day.all.filter(day => Set.of(lines.filter(line => line is :entry(on, _) and on == day)).size > 1)
+}
+
 test "each row is what its account would get alone, in the order listed" (
   samples: Samples,
   rate: u8,
@@ -449,6 +455,11 @@ test "each row is what its account would get alone, in the order listed" (
       if Flows.of(days) is some(flows) {
         limited = Account { ..account, max_overdrafts_per_year: limit }
         rows.push(tuning.tune(limited, flows, Percent(rate), step else 1))
+        shared_days = days_added_up(lines)
+        if shared_days.first() is some(earliest) {
+          stderr += added_up(name, shared_days.size, "2026-03-{earliest.number.zero_pad(2)}")
+        }
+
         if limit is not none { stderr += too_short(name, flows.size) }
       } else {
         stderr += "tuner: no target for {name}: flows/{name}.csv has no valid flows\n"
