@@ -31,6 +31,8 @@
 13. A row's costs and overdrafts are those of the balances that it shows.
 14. A history that's seen to change while it's read never gives a row from a mix of its versions.
     Nor does an accounts file.
+15. An account with a row has the "added up" notice exactly when one of its dates has several
+    counted lines.
 
 ## Other rules
 - Blank lines and a `date,cents` header are passed over without a report, wherever they are.
@@ -45,6 +47,8 @@
   a flow of 0. A date whose only lines were skipped is missing, so it can be one of those days.
 - No date of a longer run is counted. The account gets one notice of how many such dates it has,
   after its skipped lines, unless it gets no target. The notice doesn't change the exit code.
+- The "added up" notice comes after an account's skipped lines and its notice of uncounted dates. It
+  isn't given if the account gets no target.
 - A rate is from 0 to 10,000%, with up to six decimal places. At a negative one no target is best.
 - An exact target above the floor is at most twice the largest outflow. At a rate of 0, it's about
   where fees vanish. A step can round it up past that.

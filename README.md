@@ -40,6 +40,14 @@ Lines with one date and different amounts are added up. A line that repeats the 
 one that was counted is reported and skipped, so exports that overlap don't count it twice. That
 means that **two equal payments on one day need to be written as one line.**
 
+The lines can't show whether they're two payments or two versions of one day, so **a corrected day
+is added to the old figure, unless the old line is removed.** An account in which any date has
+several counted lines gets one notice on standard error, with the number of such dates and the
+earliest. A line of 0 is a counted line, and a skipped one isn't. The notice changes neither the row
+nor the exit code.
+
+    tuner: payroll: lines were added up on 2 dates (earliest 2026-03-04)
+
 Banks list only business days, but idle cash forgoes interest on every day. So between two dates
 that have a counted line, a run of one to four missing dates counts as quiet days with a flow of 0,
 which are included in `days`. None of a longer run is counted, and nothing before the first date or

@@ -16,8 +16,17 @@ pub table Problem | message: LogLine {
 
 pub data Entry { date: Date, flow: Flow }
 
-// `counted` has the entries that have been added up in `by_date`, and none that was skipped.
-pub type History { pub readonly by_date: Map<Date, Flow>, pub readonly counted: Set<Entry> }
+pub type History {
+  pub readonly by_date: Map<Date, Flow>,
+  pub readonly counted: Set<Entry>,  // the entries that are in `by_date`, and none that was skipped
+  pub readonly shared_dates: Set<Date>,  // the dates that have several counted entries
+}
+  claim every date: Date { @by_date.has(date) == (entries_on(@counted, date) > 0) }
+  claim every date: Date { @shared_dates.has(date) == (entries_on(@counted, date) > 1) }
+
+spec fn entries_on(entries: Set<Entry>, date: Date) -> Int {
+  entries.keys().count(entry => entry.date == date)
+}
 
 // The entry that a line spells, if it's a real date, a comma and a signed whole number of cents.
 spec fn spelled_entry(line: [u8]) -> Entry? {
@@ -63,7 +72,7 @@ pub fn is_filler(line: [u8]) -> Bool {
 pub fn History.new() -> History {
   claim result.by_date.is_empty() and result.counted.is_empty()
 
-  History { by_date: Map(), counted: Set() }
+  History { by_date: Map(), counted: Set(), shared_dates: Set() }
 }
 
 // A day's net flow once `entry` has been added to it.
@@ -104,7 +113,9 @@ pub fn History.add(edit self, entry: Entry) {
   if @counted.has(entry) { fail Problem.repeated }
 
   so_far = @by_date.get(entry.date) else 0
-  @by_date[entry.date] = Flow.of(so_far + entry.flow) else fail Problem.day_too_large
+  total = Flow.of(so_far + entry.flow) else fail Problem.day_too_large
+  if @by_date.has(entry.date) { @shared_dates.add(entry.date) }
+  @by_date[entry.date] = total
   @counted.add(entry)
   proof if lists_quiet_date {
     zero_replaces_quiet_day(old self, entry.date.day_number(), self)

@@ -176,3 +176,19 @@ test "the flows are just as they would be without a skipped line" (drawn: Drawn)
     expect read_skipping(lines[..at] + lines[at + 1..]).0.flows() == history.flows()
   }
 }
+
+test "a date is shared just when several of its lines were counted" (drawn: Drawn) {
+  (history, skipped) = read_skipping(drawn_lines(drawn))
+  var counts = [0; 21]
+  for at, (day, _) in drawn {
+    if not skipped.has(at) { counts[day] += 1 }
+  }
+
+  shared_days = history.shared_dates.keys().map(date => date.day)
+  for day, count in counts { expect shared_days.any(other => other == day) == (count > 1) }
+}
+
+test "a line that its day has no room for doesn't share the date" {
+  (history, skipped) = read_skipping(["2026-03-02,-1000000000000000", "2026-03-02,-1"])
+  expect skipped == [1] and history.shared_dates.is_empty()
+}

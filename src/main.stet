@@ -86,6 +86,16 @@ fn note_uncounted(account: Account, dates: Size) {
   complain("{account.name}: {dates} dates are uncounted, in {long_runs}")
 }
 
+// Lines that share a date may be two payments, or two versions of one day. Only the user can tell.
+fn note_added_up(account: Account, days: History) {
+  claim Log.line.calls.size == if days.shared_dates.is_empty() { 0 } else { 1 }
+
+  earliest = days.shared_dates.keys().min() else return
+  count = days.shared_dates.size
+  dates = if count == 1 { "date" } else { "dates" }
+  complain("{account.name}: lines were added up on {count} {dates} (earliest {earliest})")
+}
+
 // This is only a notice too.
 fn note_short_history(account: Account, days: Size) {
   spec is_due = account.max_overdrafts_per_year is not none and days < 180
@@ -128,6 +138,7 @@ fn Run.tune(edit self, account: Account, histories: Path, rate: Percent, step: S
   flows = Flows.of(days.flows())
     else return @leave_out("no target for {account.name}: {file} has no valid flows")
   note_uncounted(account, days.gaps().uncounted)
+  note_added_up(account, days)
   note_short_history(account, flows.size)
   @tunings.push(tuning.tune(account, flows, rate, step))
 }
