@@ -179,8 +179,12 @@ Histories:
   of one to four missing between two of those. The dates in longer runs are counted exactly, for the
   notice.
 - Adding a 0 at the end, for a date that's already quiet, changes none of the days that are priced.
+- An account with a row gets one notice of lines that were added up if any date has several counted
+  lines, and otherwise none. An account with no target gets none.
 
 The whole run:
+- Every file is read by the one function that checks it for changes. That the check works is only
+  tested.
 - Each account is tuned with the rate and step that were read from the command line.
 - No two accounts share a name, and a refused accounts file gives no report.
 - If a run that read the accounts exits with 0, no line was skipped, and the table was made from a
@@ -202,11 +206,14 @@ Only tested:
 - That each account is priced with its own fees and the whole of its own history: finding the file,
   reading each line, and passing on what was read. That a file which fails partway, or is a link out
   of its folder, gives no target. It's the runtime that refuses the link.
+- That a history which changes during the run is tuned as one version or gets no target, and that an
+  accounts file is read as one version or refused. The tests make one change, before each file
+  operation in turn.
 - That a quiet date's 0 changes nothing when it's written in the middle of a history.
 - Printing the table: which figure goes in each column, which two costs `limit $/yr` compares, when
   the limit columns appear, and the totals in the last line.
-- The notices of uncounted dates and short histories, the wording of messages, and the other exit
-  codes.
+- The notices of uncounted dates and short histories, the number and the date in the notice of lines
+  that were added up, the order and wording of messages, and the other exit codes.
 
 Overflow is checked at run time. 200 accounts with ten years of history each take about ten seconds,
 with or without limits or a step, and less where their floors are high.

@@ -128,6 +128,14 @@ fn Run.tune(edit self, account: Account, histories: Path, rate: Percent, step: S
     @tunings == old @tunings and not @is_complete and Log.line called
   }
 
+  // Its history is looked at once for lines that were added up, and only if it gets a row.
+  claim note_added_up.calls.size == if tuning.tune called { 1 } else { 0 }
+  claim before note_added_up(noted, told) {
+    noted == account
+      and last Run.read_history returned days
+      and days.shared_dates == told.shared_dates
+  }
+
   claim if @is_complete { old @is_complete and History.add_line never failed }
 
   file = history_file(histories, account)
@@ -140,7 +148,9 @@ fn Run.tune(edit self, account: Account, histories: Path, rate: Percent, step: S
   note_uncounted(account, days.gaps().uncounted)
   note_added_up(account, days)
   note_short_history(account, flows.size)
-  @tunings.push(tuning.tune(account, flows, rate, step))
+  tuned = tuning.tune(account, flows, rate, step)
+  prove is_row_for(tuned, account, none)
+  @tunings.push(tuned)
 }
 
 spec fn is_row_for(row: Tuning, account: Account, default_limit: Overdrafts?) -> Bool {
