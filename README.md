@@ -139,6 +139,23 @@ payments much larger than those in it. The cost curve can have several dips. The
 from the floor, and looks closer wherever a bound on the curve leaves room for a cheaper balance.
 It finds the bottom of each dip by Newton's method, on whole cents.
 
+## How long it takes
+
+The time grows about in proportion to the number of accounts, the days with an outflow in each
+history, and the number of fee tiers. It's far less where a floor is well above the outflows, and a
+limit or a step adds little. These runs had a drawn payment of $20,000 to $56,000 on every weekday,
+18% interest, tiers $5,000 apart and `--rate 4.5`. They were timed on one machine, and another took
+10 s, 59 s and 123 s for the first three.
+
+| Accounts | Years | Tiers | Floor | Time |
+|-:|-:|-:|-:|-:|
+| 200 | 10 | 1 | none | 15 s |
+| 200 | 10 | 5 | none | 88 s |
+| 200 | 10 | 10 | none | 161 s |
+| 100 | 10 | 5 | none | 41 s |
+| 200 | 5 | 5 | none | 40 s |
+| 200 | 10 | 5 | $100,000 | 0.2 s |
+
 ## What's proved, and what's only tested
 
 The rules below are proved for every input, unless the run crashes. **That the costs and overdrafts
@@ -215,5 +232,4 @@ Only tested:
 - The notices of uncounted dates and short histories, the number and the date in the notice of lines
   that were added up, the order and wording of messages, and the other exit codes.
 
-Overflow is checked at run time. 200 accounts with ten years of history each take about ten seconds,
-with or without limits or a step, and less where their floors are high.
+Overflow is checked at run time.
