@@ -1,13 +1,7 @@
 # Notes
 
 ## Open questions
-- What should the target be when a step's rounding would break rule 1 or rule 3? The ticket for
-  `--step-cents` names neither rule, so both are kept. A multiple below the floor is never chosen,
-  and if the multiple that's chosen costs more than the floor, **the target is the floor, even if
-  that isn't a multiple of the step.** So a floor of $50,000.01 that needs no more cash stays the
-  target. The exact target would keep both rules too, and may be much cheaper than the floor, but
-  it's seldom a round amount. Always giving a multiple would mean giving up rule 3, which is in
-  SPEC.md.
+None.
 
 ## Rules that must always hold
 1. No target is below its account's mandated floor.
