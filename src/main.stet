@@ -149,7 +149,7 @@ fn Run.tune(edit self, account: Account, histories: Path, rate: Percent, step: S
   note_added_up(account, days)
   note_short_history(account, flows.size)
   tuned = tuning.tune(account, flows, rate, step)
-  prove is_row_for(tuned, account, none)
+  prove is_row_for(tuned, account, none)  // This follows from what `tuning.tune` claims.
   @tunings.push(tuned)
 }
 
