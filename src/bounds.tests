@@ -4,7 +4,7 @@ import ./accounts { Schedule, Tier }
 import ./model { Model }
 import ./money { Balance, Cents, max_cents }
 
-// The figure in rule 4 of NOTES.md, as a share of the cost.
+// The figure in rule 3 of NOTES.md, as a share of the cost.
 pub const noticeable = 0.0001
 
 // A deeper tier may have a lower fee. Returns a schedule that charges what those drops come to.

@@ -96,7 +96,7 @@ test "a limit raises the floor to the first cent that meets it, and only if it h
   expect tuning.limit == Limit { most, unlimited: unlimited.target }
 }
 
-// The cost that a balance has to be under to be noticeably cheaper, by rule 4 of NOTES.md.
+// The cost that a balance has to be under to be noticeably cheaper, by rule 3 of NOTES.md.
 fn noticeably_under(model: Model, target: Quote) -> F64 {
   model.cost_at(target.balance).total() * (1.0 - noticeable) - 0.02
 }
