@@ -6,15 +6,110 @@ import time
 import server/scenarios { CommandResult, run_command, start_command, write_file }
 import ./accounts { Schedule, Tier }
 
-const accounts_file =
-  `[{"name":"ops","floor_cents":10000,"overdraft":{"tiers":[{"fee_cents":3500}]}},`
-    + `{"name":"tax","floor_cents":5000001,"overdraft":{"tiers":[{"fee_cents":3500}]}}]`
+// Setting up a run
 
-const two_days = "date,cents\n2026-03-02,-100000\n2026-03-03,+100000\n"
-const command = "accounts.json flows --rate 3.65"
+// An account's object in the accounts file, and what's in its history file.
+data Listing { name: Text, object: Text, history: List<u8> }
+
+const flat_fee_json = `{"tiers":[{"fee_cents":3500}]}`
+const no_fee_json = `{"tiers":[]}`
+
+// `limit` and `overdraft` are JSON. A floor or a limit that isn't given is left out of the file.
+fn account(
+  name: Str,
+  history: [u8],
+  floor_cents: Int? = none,
+  limit: Str? = none,
+  overdraft: Str = flat_fee_json,
+) -> Listing {
+  var members = "\"name\":\"{name}\""
+  if floor_cents is some(cents) { members += ",\"floor_cents\":{cents}" }
+  if limit is some(most) { members += ",\"max_overdrafts_per_year\":{most}" }
+  Listing { name, object: "\{{members},\"overdraft\":{overdraft}}", history }
+}
+
+fn accounts_json(listed: [Listing]) -> Text {
+  "[{listed.map(listing => listing.object).join(",")}]"
+}
+
+fn with_files(accounts_file: [u8], histories: [(Text, List<u8>)], scene: fn()) {
+  var files: List<(Str, [u8])> = [("accounts.json", accounts_file)]
+  for (path, lines) in histories { files.push((path, lines)) }
+  scenarios.run(main, autostart: false, files: files, scene)
+}
+
+// Runs `scene` on a machine that has accounts.json, and each account's history in flows/.
+fn with_accounts(listed: [Listing], scene: fn()) {
+  histories = listed.map(listing => ("flows/{listing.name}.csv", listing.history))
+  with_files(accounts_json(listed), histories, scene)
+}
+
+const example_accounts: [u8] = embed "../example/accounts.json"
+const example_flows = embed "../example/flows/"
+
+// Runs `scene` on a machine that has the files of example/.
+fn with_example(scene: fn()) {
+  histories = example_flows.map(((name, lines)) => ("flows/{name}", copy lines))
+  with_files(example_accounts, histories, scene)
+}
+
+fn arguments_at(rate: F64) -> Text { "accounts.json flows --rate {rate}" }
+
+fn run_at(rate: F64, options: Str = "") -> CommandResult {
+  run_command("{arguments_at(rate)} {options}".trim())
+}
+
+// Messages
+
 const repeats = "repeats the date and amount of an earlier line"
 
-const full_report = """
+table BadLine | bytes: [u8]           | reason: Str {
+  prose       | "closed for the day"  | "expected DATE,CENTS"
+  no_day      | "2026-02-30,-900000"  | "expected a real date, written as YYYY-MM-DD"
+  dollars     | "2026-03-04,-9000.00" | "expected a whole number of cents, from -10^15 to 10^15"
+  grouped     | "2026-03-02,-900,000" | "expected a whole number of cents, from -10^15 to 10^15"
+  not_utf8    | [0xff, 0xfe]          | "expected DATE,CENTS"
+}
+
+fn skipped(name: Str, line_number: Int, reason: Str) -> Text {
+  "tuner: flows/{name}.csv:{line_number}: skipped: {reason}\n"
+}
+
+fn no_valid_flows(name: Str) -> Text {
+  "tuner: no target for {name}: flows/{name}.csv has no valid flows\n"
+}
+
+fn unreadable(name: Str, reason: Str) -> Text {
+  "tuner: no target for {name}: flows/{name}.csv: {reason}\n"
+}
+
+fn uncounted_notice(name: Str, dates: Int) -> Text {
+  "tuner: {name}: {dates} dates are uncounted, in runs of more than 4 missing dates\n"
+}
+
+fn added_up_notice(name: Str, dates: Int, earliest: Str) -> Text {
+  counted = if dates == 1 { "1 date" } else { "{dates} dates" }
+  "tuner: {name}: lines were added up on {counted} (earliest {earliest})\n"
+}
+
+fn too_short_notice(name: Str, days: Int) -> Text {
+  "tuner: {name}: the history is too short to rely on the limit, with {days} of 180 days\n"
+}
+
+// Sample accounts and histories
+
+const two_days = "date,cents\n2026-03-02,-100000\n2026-03-03,+100000\n"
+
+// Two accounts for a test that disturbs the first, and expects the second to keep its row.
+fn ops_and_tax(ops_history: [u8] = two_days) -> List<Listing> {
+  [
+    account("ops", ops_history, floor_cents: 10_000),
+    account("tax", two_days, floor_cents: 5_000_001),
+  ]
+}
+
+// These are their reports at a rate of 3.65, where a day's interest is just 0.01%.
+const ops_and_tax_report = """
   account  days    floor $   target $  fees $/day  idle $/day  cost $/day  at floor $/day  overdrafts/yr
   ops         2     100.00   1,361.90      0.0026      0.1362      0.1388         17.5100           0.03
   tax         2  50,000.01  50,000.01      0.0000      5.0000      5.0000          5.0000           0.00
@@ -27,21 +122,37 @@ const tax_report = """
 
   """
 
-const example_accounts: [u8] = embed "../example/accounts.json"
-const example_flows = embed "../example/flows/"
-
-fn with_tool(scene: fn()) {
-  files: [(Str, [u8])] = [
-    ("accounts.json", accounts_file),
-    ("flows/ops.csv", two_days),
-    ("flows/tax.csv", two_days),
-  ]
-  scenarios.run(main, autostart: false, files: files, scene)
+// Returns the date that's so many days after 2026-03-02.
+fn date_after(days: Int) -> time.Date {
+  time.Date.of(2026, 3, 2)?.plus_days(days) else panic("that's within the calendar")
 }
 
+const payroll_days =
+  "2026-03-02,0\n2026-03-03,-42000\n2026-03-06,-61550\n2026-03-11,-38000\n2026-03-13,-18450000\n"
+
+const payables_days = "2026-03-02,-412550\n2026-03-03,183000\n2026-03-04,-1275025\n"
+  + "2026-03-05,-96040\n2026-03-06,640000\n2026-03-07,0\n2026-03-08,-2210000\n"
+
+const rent_days = "2026-03-02,-105000\n2026-03-03,0\n2026-03-04,0\n2026-03-05,20000\n2026-03-06,0\n"
+
+fn dips_days() -> Text {
+  var lines = "2026-03-02,-50000\n2026-03-03,-3000000\n2026-03-04,-3000000\n2026-03-05,-20000000\n"
+  for day in 6..=28 { lines += "2026-03-{day.zero_pad(2)},1000\n" }
+  lines
+}
+
+// It has a floor, two tiers and interest on its overdrafts.
+fn payables(limit: Str? = none) -> Listing {
+  overdraft = `{"interest_percent":18,`
+    + `"tiers":[{"fee_cents":3500},{"over_cents":1000000,"fee_cents":15000}]}`
+  account("payables", payables_days, floor_cents: 500_000, limit: limit, overdraft: overdraft)
+}
+
+// Tests
+
 test "it reports each target, its cost and the cost at the floor" with scenarios {
-  with_tool(() => {
-    expect run_command(command) == CommandResult { stdout: full_report }
+  with_accounts(ops_and_tax(), () => {
+    expect run_at(3.65) == CommandResult { stdout: ops_and_tax_report }
   })
 }
 
@@ -54,11 +165,7 @@ test "accounts with different flows and fees are each tuned by their own" with s
     escrow      12  25,000.00  25,000.00      0.0000      3.0822      3.0822          3.0822           0.00
 
     """
-  with_tool(() => {
-    write_file("accounts.json", example_accounts)
-    for (name, lines) in example_flows { write_file("flows/{name}", lines) }
-    expect run_command("accounts.json flows --rate 4.5") == CommandResult { stdout }
-  })
+  with_example(() => { expect run_at(4.5) == CommandResult { stdout } })
 }
 
 test "the example can be run with a limit" with scenarios {
@@ -72,12 +179,9 @@ test "the example can be run with a limit" with scenarios {
     Limits hold $211,491.59 more, and cost $8,521.91 a year.
 
     """
-  stderr = ["payables", "payroll", "escrow"].map(name => too_short(name, 12)).join("")
-  with_tool(() => {
-    write_file("accounts.json", example_accounts)
-    for (name, lines) in example_flows { write_file("flows/{name}", lines) }
-    expect run_command("accounts.json flows --rate 4.5 --max-overdrafts 2")
-      == CommandResult { stdout, stderr }
+  stderr = ["payables", "payroll", "escrow"].map(name => too_short_notice(name, 12)).join("")
+  with_example(() => {
+    expect run_at(4.5, "--max-overdrafts 2") == CommandResult { stdout, stderr }
   })
 }
 
@@ -90,43 +194,25 @@ test "the example can be run with a step" with scenarios {
     escrow      12  25,000.00  25,000.00      0.0000      3.0822      3.0822          3.0822           0.00
 
     """
-  with_tool(() => {
-    write_file("accounts.json", example_accounts)
-    for (name, lines) in example_flows { write_file("flows/{name}", lines) }
-    expect run_command("accounts.json flows --rate 4.5 --step-cents 10000")
-      == CommandResult { stdout }
+  with_example(() => {
+    expect run_at(4.5, "--step-cents 10000") == CommandResult { stdout }
   })
 }
 
 test "exports that overlap give the same report, and each repeat is reported" with scenarios {
-  with_tool(() => {
-    write_file("accounts.json", example_accounts)
-    for (name, lines) in example_flows { write_file("flows/{name}", lines) }
-    stdout = run_command(command).stdout
+  with_example(() => {
+    stdout = run_at(3.65).stdout
 
-    var payables = scenarios.read_file("flows/payables.csv") else panic("it was just written")
+    var lines = scenarios.read_file("flows/payables.csv") else panic("it was just written")
     var stderr = ""
-    for index, line in (copy payables).lines().last_items(7) {
-      payables += "{line}\n"
-      stderr += "tuner: flows/payables.csv:{index + 12}: skipped: {repeats}\n"
+    for index, line in (copy lines).lines().last_items(7) {
+      lines += "{line}\n"
+      stderr += skipped("payables", index + 12, repeats)
     }
 
-    write_file("flows/payables.csv", payables)
-    expect run_command(command) == CommandResult { exit_code: 1, stdout, stderr }
+    write_file("flows/payables.csv", lines)
+    expect run_at(3.65) == CommandResult { exit_code: 1, stdout, stderr }
   })
-}
-
-// Runs the tool at 4.5% on accounts that have a $35 fee, given each one's name and history.
-fn run_on(histories: [(Str, Str)], floor_cents: money.Cents = 0) -> CommandResult {
-  var listed = List<Account>()
-  for (name, lines) in histories {
-    overdraft = Schedule { tiers: [Tier { fee_cents: 3500 }] }
-    listed.push(Account { name, floor_cents, overdraft })
-    write_file("flows/{name}.csv", lines)
-  }
-
-  write_file("accounts.json", json.encode(listed))
-  run_command("accounts.json flows --rate 4.5")
 }
 
 test "the lines after some repeats still count" with scenarios {
@@ -137,44 +223,39 @@ test "the lines after some repeats still count" with scenarios {
     payables     6     0.00  15,710.35      0.0591      1.9369      1.9960         17.5000           0.62
 
     """
-  stderr = [6, 7, 8].map(n => "tuner: flows/payables.csv:{n}: skipped: {repeats}\n").join("")
-  with_tool(() => {
-    expect run_on([("payables", lines)]) == CommandResult { exit_code: 1, stdout, stderr }
+  stderr = [6, 7, 8].map(n => skipped("payables", n, repeats)).join("")
+  with_accounts([account("payables", lines)], () => {
+    expect run_at(4.5) == CommandResult { exit_code: 1, stdout, stderr }
   })
 }
 
-test "different amounts on one date are added up, with a notice" with scenarios {
+test "different amounts on one date are summed, with an added-up notice" with scenarios {
   lines = "2026-03-02,-50000\n2026-03-02,-70000\n2026-03-03,-50000\n2026-03-02,-120000\n"
   stdout = """
     account  days  floor $  target $  fees $/day  idle $/day  cost $/day  at floor $/day  overdrafts/yr
     ops         2     0.00  3,193.35      0.0083      0.3937      0.4020         35.0000           0.09
 
     """
-  stderr = added_up("ops", 1, "2026-03-02")
-  with_tool(() => {
-    expect run_on([("ops", lines)]) == CommandResult { stdout, stderr }
+  stderr = added_up_notice("ops", 1, "2026-03-02")
+  with_accounts([account("ops", lines)], () => {
+    expect run_at(4.5) == CommandResult { stdout, stderr }
   })
 }
 
-fn added_up(name: Str, dates: Int, earliest: Str) -> Text {
-  counted = if dates == 1 { "1 date" } else { "{dates} dates" }
-  "tuner: {name}: lines were added up on {counted} (earliest {earliest})\n"
-}
-
-test "a midday figure that's left in gets the notice" with scenarios {
+test "a midday figure that's left in gets the added-up notice" with scenarios {
   lines = "2026-03-02,0\n2026-03-03,-1000000\n2026-03-03,-1845000\n"
   stdout = """
     account  days  floor $   target $  fees $/day  idle $/day  cost $/day  at floor $/day  overdrafts/yr
     ops         2     0.00  35,408.26      0.1265      4.3654      4.4919         17.5000           1.32
 
     """
-  stderr = added_up("ops", 1, "2026-03-03")
-  with_tool(() => {
-    expect run_on([("ops", lines)]) == CommandResult { stdout, stderr }
+  stderr = added_up_notice("ops", 1, "2026-03-03")
+  with_accounts([account("ops", lines)], () => {
+    expect run_at(4.5) == CommandResult { stdout, stderr }
   })
 }
 
-test "another account's export gets the notice, even where the two cancel" with scenarios {
+test "another account's export gets the added-up notice, even where the two cancel" with scenarios {
   lines = "date,cents\n2026-03-02,0\n2026-03-03,-1845000\n"
     + "date,cents\n2026-03-02,5\n2026-03-03,1845000\n"
   stdout = """
@@ -182,13 +263,13 @@ test "another account's export gets the notice, even where the two cancel" with 
     ops         2     0.00      0.00      0.0000      0.0000      0.0000          0.0000           0.00
 
     """
-  stderr = added_up("ops", 2, "2026-03-02")
-  with_tool(() => {
-    expect run_on([("ops", lines)]) == CommandResult { stdout, stderr }
+  stderr = added_up_notice("ops", 2, "2026-03-02")
+  with_accounts([account("ops", lines)], () => {
+    expect run_at(4.5) == CommandResult { stdout, stderr }
   })
 }
 
-test "the notice counts dates, names the earliest, and is for its own account" with scenarios {
+test "an added-up notice counts its own account's dates, and names the earliest" with scenarios {
   ops = "2026-03-06,-5000\n2026-03-06,-7000\n2026-03-06,-9000\n"
     + "2026-03-04,-61000\n2026-03-04,20000\n2026-03-02,-300\n"
   rent = "2026-03-02,0\n2026-03-03,-1845000\n"
@@ -198,9 +279,9 @@ test "the notice counts dates, names the earliest, and is for its own account" w
     rent        2     0.00  23,278.13      0.0776      2.8699      2.9475         17.5000           0.81
 
     """
-  stderr = added_up("ops", 2, "2026-03-04")
-  with_tool(() => {
-    expect run_on([("ops", ops), ("rent", rent)]) == CommandResult { stdout, stderr }
+  stderr = added_up_notice("ops", 2, "2026-03-04")
+  with_accounts([account("ops", ops), account("rent", rent)], () => {
+    expect run_at(4.5) == CommandResult { stdout, stderr }
   })
 }
 
@@ -212,15 +293,15 @@ test "a line of 0 is added up, and a skipped line isn't" with scenarios {
     ops         4     0.00  1,205.24      0.0030      0.1486      0.1516         17.5000           0.03
 
     """
-  stderr = "tuner: flows/ops.csv:2: skipped: {repeats}\n"
-    + "tuner: flows/ops.csv:3: skipped: {BadLine.dollars.reason}\n"
-    + added_up("ops", 1, "2026-03-05")
-  with_tool(() => {
-    expect run_on([("ops", lines)]) == CommandResult { exit_code: 1, stdout, stderr }
+  stderr = skipped("ops", 2, repeats)
+    + skipped("ops", 3, BadLine.dollars.reason)
+    + added_up_notice("ops", 1, "2026-03-05")
+  with_accounts([account("ops", lines)], () => {
+    expect run_at(4.5) == CommandResult { exit_code: 1, stdout, stderr }
   })
 }
 
-test "the notice comes after uncounted dates, and before a short history" with scenarios {
+test "the notices come in order: uncounted dates, added-up lines, a short history" with scenarios {
   lines = "2026-03-02,0\n2026-03-03,-1000000\n2026-03-03,-1845000\n2026-03-20,-5000\n"
   stdout = """
     account  days    floor $   target $  fees $/day  idle $/day  cost $/day  at floor $/day  overdrafts/yr  limit  unlimited $  limit $/yr
@@ -229,11 +310,11 @@ test "the notice comes after uncounted dates, and before a short history" with s
     Limits hold $350.62 more, and cost $2.08 a year.
 
     """
-  stderr = notice("ops", 16) + added_up("ops", 1, "2026-03-03") + too_short("ops", 3)
-  with_tool(() => {
-    write_accounts([("ops", flat_fee, lines)])
-    expect run_command("accounts.json flows --rate 4.5 --max-overdrafts 1")
-      == CommandResult { stdout, stderr }
+  stderr = uncounted_notice("ops", 16)
+    + added_up_notice("ops", 1, "2026-03-03")
+    + too_short_notice("ops", 3)
+  with_accounts([account("ops", lines)], () => {
+    expect run_at(4.5, "--max-overdrafts 1") == CommandResult { stdout, stderr }
   })
 }
 
@@ -245,10 +326,10 @@ test "a repeat is reported even if it's 0, or is written another way" with scena
     ops         2     0.00  1,621.09      0.0039      0.1999      0.2038         17.5000           0.04
 
     """
-  stderr = [4, 5].map(n => "tuner: flows/ops.csv:{n}: skipped: {repeats}\n").join("")
-    + added_up("ops", 1, "2026-03-02")
-  with_tool(() => {
-    expect run_on([("ops", lines)]) == CommandResult { exit_code: 1, stdout, stderr }
+  stderr =
+    [4, 5].map(n => skipped("ops", n, repeats)).join("") + added_up_notice("ops", 1, "2026-03-02")
+  with_accounts([account("ops", lines)], () => {
+    expect run_at(4.5) == CommandResult { exit_code: 1, stdout, stderr }
   })
 }
 
@@ -262,20 +343,12 @@ test "a weekend that's left out counts as if it were listed with zeros" with sce
     listed      5     0.00    827.08      7.0021      0.1020      7.1041         21.0000          73.02
 
     """
-  with_tool(() => {
-    expect run_on([("payroll", payroll), ("listed", listed)]) == CommandResult { stdout }
+  with_accounts([account("payroll", payroll), account("listed", listed)], () => {
+    expect run_at(4.5) == CommandResult { stdout }
   })
 }
 
-fn notice(name: Str, dates: Int) -> Text {
-  "tuner: {name}: {dates} dates are uncounted, in runs of more than 4 missing dates\n"
-}
-
-fn too_short(name: Str, days: Int) -> Text {
-  "tuner: {name}: the history is too short to rely on the limit, with {days} of 180 days\n"
-}
-
-test "five missing dates get a notice and still exit with 0, and four get none" with scenarios {
+test "five missing dates are uncounted and still exit with 0, and four are quiet" with scenarios {
   four = "2026-04-02,-18450000\n2026-04-07,-42000\n"
   five = "2026-04-02,-18450000\n2026-04-08,-42000\n"
   stdout = """
@@ -284,13 +357,12 @@ test "five missing dates get a notice and still exit with 0, and four get none" 
     five        2     0.00    579.45     17.5013      0.0714     17.5727         35.0000         182.51
 
     """
-  with_tool(() => {
-    expect run_on([("four", four), ("five", five)])
-      == CommandResult { stdout, stderr: notice("five", 5) }
+  with_accounts([account("four", four), account("five", five)], () => {
+    expect run_at(4.5) == CommandResult { stdout, stderr: uncounted_notice("five", 5) }
   })
 }
 
-test "an account's long runs share one notice, and a mistyped year adds one day" with scenarios {
+test "long runs share one uncounted notice, and a mistyped year adds one day" with scenarios {
   lines =
     "2027-12-31,-300000\n2028-01-03,5000\n2028-02-28,-9000000\n2028-03-01,-20000\n2082-03-02,0\n"
   stdout = """
@@ -298,9 +370,8 @@ test "an account's long runs share one notice, and a mistyped year adds one day"
     leap        8  1,000.00  3,832.92      4.3870      0.4726      4.8596          8.8733          45.75
 
     """
-  with_tool(() => {
-    expect run_on([("leap", lines)], floor_cents: 100_000)
-      == CommandResult { stdout, stderr: notice("leap", 55 + 19_723) }
+  with_accounts([account("leap", lines, floor_cents: 100_000)], () => {
+    expect run_at(4.5) == CommandResult { stdout, stderr: uncounted_notice("leap", 55 + 19_723) }
   })
 }
 
@@ -312,26 +383,18 @@ test "a skipped line's date is missing, whether its run is short or long" with s
     ops         4     0.00    678.03      8.7516      0.0836      8.8352         17.5000          91.27
 
     """
-  skipped = [2, 4].map(n => "tuner: flows/ops.csv:{n}: skipped: {BadLine.dollars.reason}\n")
-  stderr = skipped.join("") + notice("ops", 5)
-  with_tool(() => {
-    expect run_on([("ops", lines)]) == CommandResult { exit_code: 1, stdout, stderr }
+  stderr =
+    [2, 4].map(n => skipped("ops", n, BadLine.dollars.reason)).join("") + uncounted_notice("ops", 5)
+  with_accounts([account("ops", lines)], () => {
+    expect run_at(4.5) == CommandResult { exit_code: 1, stdout, stderr }
   })
 }
 
 test "a history may come from a spreadsheet, in any order" with scenarios {
-  with_tool(() => {
-    write_file("flows/ops.csv", "\u{feff}Date,Cents\r\n2026-03-03,100000\r\n\r\n2026-03-02,-100000")
-    expect run_command(command) == CommandResult { stdout: full_report }
+  lines = "\u{feff}Date,Cents\r\n2026-03-03,100000\r\n\r\n2026-03-02,-100000"
+  with_accounts(ops_and_tax(lines), () => {
+    expect run_at(3.65) == CommandResult { stdout: ops_and_tax_report }
   })
-}
-
-table BadLine | bytes: [u8]           | reason: Str {
-  prose       | "closed for the day"  | "expected DATE,CENTS"
-  no_day      | "2026-02-30,-900000"  | "expected a real date, written as YYYY-MM-DD"
-  dollars     | "2026-03-04,-9000.00" | "expected a whole number of cents, from -10^15 to 10^15"
-  grouped     | "2026-03-02,-900,000" | "expected a whole number of cents, from -10^15 to 10^15"
-  not_utf8    | [0xff, 0xfe]          | "expected DATE,CENTS"
 }
 
 test "each bad line is reported by number, and changes no target" (
@@ -341,19 +404,18 @@ test "each bad line is reported by number, and changes no target" (
   var file = List<u8>(), stderr = ""
   for index, line in before {
     file.extend(concat([line.bytes, "\n"]))
-    stderr += "tuner: flows/ops.csv:{index + 1}: skipped: {line.reason}\n"
+    stderr += skipped("ops", index + 1, line.reason)
   }
 
   file.extend(two_days)
   for index, line in after {
     file.extend(concat([line.bytes, "\n"]))
-    stderr += "tuner: flows/ops.csv:{before.size + index + 4}: skipped: {line.reason}\n"
+    stderr += skipped("ops", before.size + index + 4, line.reason)
   }
 
   exit_code: u8 = if before.is_empty() and after.is_empty() { 0 } else { 1 }
-  with_tool(() => {
-    write_file("flows/ops.csv", file)
-    expect run_command(command) == CommandResult { exit_code, stdout: full_report, stderr }
+  with_accounts(ops_and_tax(file), () => {
+    expect run_at(3.65) == CommandResult { exit_code, stdout: ops_and_tax_report, stderr }
   })
 }
 
@@ -381,24 +443,19 @@ data Sample {
 
 type Samples = List<Sample> where it.size <= 4
 
-// Writes an account's history, and returns its days' net flows, the messages that are due for its
-// lines, and how many dates are uncounted.
-fn write_history(file: Str, lines: [Line]) -> (List<money.Flow>, Text, Int) {
-  var contents = List<u8>(), totals: [Int?; 16] = [none; 16], messages = ""
-  for index, line in lines {
+fn schedule_json(overdraft: Schedule) -> Text {
+  tiers = overdraft.tiers.map(
+    tier => "\{\"over_cents\":{tier.over_cents},\"fee_cents\":{tier.fee_cents}}"
+  )
+  "\{\"tiers\":[{tiers.join(",")}],\"interest_percent\":{overdraft.interest_percent}}"
+}
+
+fn history_file_of(lines: [Line]) -> List<u8> {
+  var contents = List<u8>()
+  for line in lines {
     match line {
-      :entry(day, cents) => {
-        contents.extend("2026-03-{day.number.zero_pad(2)},{cents}")
-        if lines[..index].has(line) {
-          messages += "tuner: {file}:{index + 1}: skipped: {repeats}\n"
-        } else {
-          totals[day.number] = (totals[day.number] else 0) + Int(cents)
-        }
-      }
-      :bad(bad) => {
-        contents.extend(bad.bytes)
-        messages += "tuner: {file}:{index + 1}: skipped: {bad.reason}\n"
-      }
+      :entry(day, cents) => contents.extend("2026-03-{day.number.zero_pad(2)},{cents}")
+      :bad(bad) => contents.extend(bad.bytes)
       :blank => {}
       :header => contents.extend("date,cents")
     }
@@ -406,7 +463,25 @@ fn write_history(file: Str, lines: [Line]) -> (List<money.Flow>, Text, Int) {
     contents.push('\n')
   }
 
-  write_file(file, contents)
+  contents
+}
+
+// Returns the days' net flows, the messages that are due for the lines, and how many dates are
+// uncounted.
+fn plain_history(name: Str, lines: [Line]) -> (List<money.Flow>, Text, Int) {
+  var totals: [Int?; 16] = [none; 16], messages = ""
+  for index, line in lines {
+    match line {
+      :entry(day, cents) => if lines[..index].has(line) {
+        messages += skipped(name, index + 1, repeats)
+      } else {
+        totals[day.number] = (totals[day.number] else 0) + Int(cents)
+      }
+      :bad(bad) => messages += skipped(name, index + 1, bad.reason)
+      :blank | :header => {}
+    }
+  }
+
   var flows = List<money.Flow>(), uncounted = 0
   for day, total in totals {
     if total is some(cents) {
@@ -434,72 +509,84 @@ test "each row is what its account would get alone, in the order listed" (
   default_limit: Overdrafts?,
   step: Step?,
 ) with scenarios {
-  with_tool(() => {
-    var listed = List<Account>(), rows = List<Tuning>(), stderr = "", exit_code: u8 = 0
-    for index, sample in samples {
-      name: accounts.Name = ["tax", "ops", "tax 2", "Zürich"][index]
-      tiers: accounts.Tiers = [
-        Tier { fee_cents: sample.fee_cents },
-        Tier { over_cents: 50, fee_cents: sample.deep_fee_cents },
-      ]
-      overdraft = Schedule { tiers, interest_percent: Percent(sample.interest_percent) }
-      account = Account { name, floor_cents: sample.floor_cents, overdraft }
-      listed.push(Account { ..account, max_overdrafts_per_year: sample.limit })
-      limit = sample.limit else default_limit
+  var listed = List<Listing>(), rows = List<Tuning>(), stderr = "", exit_code: u8 = 0
+  for index, sample in samples {
+    name: accounts.Name = ["tax", "ops", "tax 2", "Zürich"][index]
+    tiers: accounts.Tiers = [
+      Tier { fee_cents: sample.fee_cents },
+      Tier { over_cents: 50, fee_cents: sample.deep_fee_cents },
+    ]
+    overdraft = Schedule { tiers, interest_percent: Percent(sample.interest_percent) }
+    lines = sample.lines + sample.lines.last_items(Int(sample.overlap) % 4)
+    listed.push(
+      account(
+        name,
+        history_file_of(lines),
+        floor_cents: Int(sample.floor_cents),
+        limit: json.encode(sample.limit),
+        overdraft: schedule_json(overdraft),
+      )
+    )
 
-      lines = sample.lines + sample.lines.last_items(Int(sample.overlap) % 4)
-      (days, messages, uncounted) = write_history("flows/{name}.csv", lines)
-      stderr += messages
-      if uncounted > 0 { stderr += notice(name, uncounted) }
-      if not messages.is_empty() or days.is_empty() { exit_code = 1 }
-      if Flows.of(days) is some(flows) {
-        limited = Account { ..account, max_overdrafts_per_year: limit }
-        rows.push(tuning.tune(limited, flows, Percent(rate), step else 1))
-        shared_days = days_added_up(lines)
-        if shared_days.first() is some(earliest) {
-          stderr += added_up(name, shared_days.size, "2026-03-{earliest.number.zero_pad(2)}")
-        }
-
-        if limit is not none { stderr += too_short(name, flows.size) }
-      } else {
-        stderr += "tuner: no target for {name}: flows/{name}.csv has no valid flows\n"
-      }
+    (days, messages, uncounted) = plain_history(name, lines)
+    stderr += messages
+    if uncounted > 0 { stderr += uncounted_notice(name, uncounted) }
+    if not messages.is_empty() or days.is_empty() { exit_code = 1 }
+    flows = Flows.of(days) else {
+      stderr += no_valid_flows(name)
+      continue
     }
 
-    write_file("accounts.json", json.encode(listed))
-    option = default_limit.map(limit => " --max-overdrafts {limit}") else ""
-    step_option = step.map(cents => " --step-cents {cents}") else ""
-    has_limits = default_limit is not none or samples.any(sample => sample.limit is not none)
-    expect run_command("accounts.json flows --rate {rate}{option}{step_option}")
+    limit = sample.limit else default_limit
+    limited = Account {
+      name,
+      floor_cents: sample.floor_cents,
+      max_overdrafts_per_year: limit,
+      overdraft,
+    }
+
+    rows.push(tuning.tune(limited, flows, Percent(rate), step else 1))
+    shared_days = days_added_up(lines)
+    if shared_days.first() is some(earliest) {
+      stderr += added_up_notice(name, shared_days.size, "2026-03-{earliest.number.zero_pad(2)}")
+    }
+
+    if limit is not none { stderr += too_short_notice(name, flows.size) }
+  }
+
+  var options = List<Text>()
+  if default_limit is some(limit) { options.push("--max-overdrafts {limit}") }
+  if step is some(cents) { options.push("--step-cents {cents}") }
+  has_limits = default_limit is not none or samples.any(sample => sample.limit is not none)
+  with_accounts(listed, () => {
+    expect run_at(F64(rate), options.join(" "))
       == CommandResult { exit_code, stdout: report.render(rows, has_limits), stderr }
   })
 }
 
 test "an account with no usable history is left out, and the others are tuned" with scenarios {
   stdout = tax_report
-  with_tool(() => {
-    write_file("flows/ops.csv", "date,cents\n")
-    empty = "tuner: no target for ops: flows/ops.csv has no valid flows\n"
-    expect run_command(command) == CommandResult { exit_code: 1, stdout, stderr: empty }
+  with_accounts(ops_and_tax("date,cents\n"), () => {
+    empty = no_valid_flows("ops")
+    expect run_at(3.65) == CommandResult { exit_code: 1, stdout, stderr: empty }
 
-    write_file("accounts.json", accounts_file.replace("ops", "new"))
-    missing = "tuner: no target for new: flows/new.csv: no such file or folder\n"
-    expect run_command(command) == CommandResult { exit_code: 1, stdout, stderr: missing }
+    write_file("accounts.json", accounts_json(ops_and_tax()).replace("ops", "new"))
+    missing = unreadable("new", "no such file or folder")
+    expect run_at(3.65) == CommandResult { exit_code: 1, stdout, stderr: missing }
   })
 }
 
 test "a history that can't be read to its end gives no target" with scenarios {
   // The blank line is long, so that the two days come in different reads.
   history_in_pieces = "2026-03-02,-100000\n{" ".repeat(300_000)}\n2026-03-03,100000\n"
-  with_tool(() => {
-    write_file("flows/ops.csv", history_in_pieces)
+  with_accounts(ops_and_tax(history_in_pieces), () => {
     var lost_ops = 0
     for call in 0..40 {
       scenarios.main_host().edit_disk(disk => { disk.failing_calls = [call] })
-      run = run_command(command)
+      run = run_at(3.65)
       if run.stdout.contains("ops") {
         // The columns are narrower if it was the other history that failed.
-        expect run.stdout.lines()[1].words().list() == full_report.lines()[1].words().list()
+        expect run.stdout.lines()[1].words().list() == ops_and_tax_report.lines()[1].words().list()
       } else if run.exit_code != 2 {
         expect run.exit_code == 1 and run.stdout == tax_report
         expect run.stderr.starts_with("tuner: no target for ops: flows/ops.csv: ")
@@ -512,18 +599,17 @@ test "a history that can't be read to its end gives no target" with scenarios {
   })
 }
 
-// Runs `command`, and calls `change` just before its file operation of that number. Returns none if
+// Runs the tool, and calls `change` just before its file operation of that number. Returns none if
 // the run has too few.
 fn run_changing(operation: Int, change: concurrent fn()) -> CommandResult? {
-  (run, changed) =
-    sim.pause_at_file_operation(operation, 1m, () => run_command(command), _ => change())
+  (run, changed) = sim.pause_at_file_operation(operation, 1m, () => run_at(3.65), _ => change())
   changed.map(_ => run)
 }
 
 const ops_changed = CommandResult {
   exit_code: 1,
   stdout: tax_report,
-  stderr: "tuner: no target for ops: flows/ops.csv: it has changed since it was read\n",
+  stderr: unreadable("ops", "it has changed since it was read"),
 }
 
 // Returns 3,650 days from 2017-01-01, with payments on the 300 that begin at `first_payment`.
@@ -544,16 +630,15 @@ test "ten years are tuned alike, whether the payments come first or last" with s
     late     3,650     0.00  12,112.32      0.0499      1.4933      1.5432          2.8767           0.52
 
     """
-  with_tool(() => {
-    expect run_on([("early", ten_years(0)), ("late", ten_years(3350))]) == CommandResult { stdout }
+  with_accounts([account("early", ten_years(0)), account("late", ten_years(3350))], () => {
+    expect run_at(4.5) == CommandResult { stdout }
   })
 }
 
 test "a history that's overwritten during the run doesn't lose its payments" with scenarios {
   (early, late) = (ten_years(0), ten_years(3350))
-  with_tool(() => {
-    write_file("flows/ops.csv", late)
-    undisturbed = run_command(command)
+  with_accounts(ops_and_tax(late), () => {
+    undisturbed = run_at(3.65)
     var operation = 1, refusals = 0
     while run_changing(operation, () => write_file("flows/ops.csv", early)) is some(run) {
       if run == ops_changed { refusals += 1 } else { expect run == undisturbed }
@@ -596,11 +681,10 @@ test "a history that changes at any point is tuned as one version, or gets no ta
   writer: Writer,
 ) with scenarios {
   (first, second) = (padded_lines(before), padded_lines(after))
-  with_tool(() => {
-    write_file("flows/ops.csv", second)
-    with_second = run_command(command)
+  with_accounts(ops_and_tax(second), () => {
+    with_second = run_at(3.65)
     write_file("flows/ops.csv", first)
-    with_first = run_command(command)
+    with_first = run_at(3.65)
 
     // Renaming is what README.md advises, so it never costs the account its row.
     may_refuse = first != second and writer is not :by_rename
@@ -619,20 +703,20 @@ test "a history that changes at any point is tuned as one version, or gets no ta
 test "an accounts file that changes at any point is read as one version, or refused"
     with scenarios {
   // The two floors come in different reads, and the versions are of one size.
-  first = accounts_file.replace("}},", "}},{" ".repeat(150_000)}")
+  first = accounts_json(ops_and_tax()).replace("}},", "}},{" ".repeat(150_000)}")
   second = first.replace("10000", "90000").replace("5000001", "4000001")
   writer = each(Writer.in_place, Writer.keeping_time)
   stderr = "tuner: accounts.json: it has changed since it was read\n"
-  with_tool(() => {
+  with_accounts(ops_and_tax(), () => {
     write_file("accounts.json", second)
-    with_second = run_command(command)
+    with_second = run_at(3.65)
     write_file("accounts.json", first)
     var operation = 1, refusals = 0
     while run_changing(operation, () => writer.replace("accounts.json", second)) is some(run) {
       if run == CommandResult { exit_code: 2, stderr } {
         refusals += 1
       } else {
-        expect run == CommandResult { stdout: full_report } or run == with_second
+        expect run == CommandResult { stdout: ops_and_tax_report } or run == with_second
       }
 
       write_file("accounts.json", first)
@@ -649,7 +733,7 @@ fn replace_ops_with_link(target: Path) {
 }
 
 test "a history that's a link out of its folder isn't read" with scenarios {
-  with_tool(() => {
+  with_accounts(ops_and_tax(), () => {
     write_file("private/ops.csv", two_days)
     write_file("flows-old/ops.csv", two_days)
     file_details.make_symlink("../private", "flows/door")
@@ -663,71 +747,48 @@ test "a history that's a link out of its folder isn't read" with scenarios {
       )
     )
 
-    stderr = "tuner: no target for ops: flows/ops.csv: access is denied\n"
-    expect run_command(command) == CommandResult { exit_code: 1, stdout: tax_report, stderr }
+    stderr = unreadable("ops", "access is denied")
+    expect run_at(3.65) == CommandResult { exit_code: 1, stdout: tax_report, stderr }
   })
 }
 
 test "a history that's a link within its folder is read" with scenarios {
-  with_tool(() => {
+  with_accounts(ops_and_tax(), () => {
     replace_ops_with_link("tax.csv")
-    expect run_command(command) == CommandResult { stdout: full_report }
+    expect run_at(3.65) == CommandResult { stdout: ops_and_tax_report }
   })
 }
 
 test "a bad accounts file stops the run, and no target is printed" with scenarios {
-  with_tool(() => {
+  with_accounts(ops_and_tax(), () => {
     missing = "tuner: none.json: no such file or folder\n"
     expect run_command("none.json flows --rate 4")
       == CommandResult { exit_code: 2, stderr: missing }
 
-    write_file("accounts.json", accounts_file.replace("5000001", "-1"))
+    write_file("accounts.json", accounts_json(ops_and_tax()).replace("5000001", "-1"))
     negative = "tuner: accounts.json: \"[1].floor_cents\": must be 0 to 1000000000000000\n"
-    expect run_command(command) == CommandResult { exit_code: 2, stderr: negative }
+    expect run_at(3.65) == CommandResult { exit_code: 2, stderr: negative }
   })
 }
 
 test "the rate is required, and has to be in range" with scenarios {
   rate = each("", " --rate=-0.5", " --rate 10001", " --rate 4%", " --rate NaN")
-  with_tool(() => {
+  with_accounts(ops_and_tax(), () => {
     refused = run_command("accounts.json flows{rate}")
     expect refused.exit_code == 2 and refused.stdout == "" and refused.stderr.contains("--rate")
   })
 }
 
 test "a reader that goes away ends the tool with 141" with scenarios {
-  with_tool(() => {
-    process = start_command(command)
+  with_accounts(ops_and_tax(), () => {
+    process = start_command(arguments_at(3.65))
     process.close_output()
     expect process.wait_for_exit(1m) == 141
   })
 }
 
-const payroll_days =
-  "2026-03-02,0\n2026-03-03,-42000\n2026-03-06,-61550\n2026-03-11,-38000\n2026-03-13,-18450000\n"
-
-const payables_days = "2026-03-02,-412550\n2026-03-03,183000\n2026-03-04,-1275025\n"
-  + "2026-03-05,-96040\n2026-03-06,640000\n2026-03-07,0\n2026-03-08,-2210000\n"
-
-const flat_fee = `"overdraft":{"tiers":[{"fee_cents":3500}]}`
-const no_fee = `"overdraft":{"tiers":[]}`
-
-const payables_terms = `"floor_cents":500000,"overdraft":{"interest_percent":18,`
-  + `"tiers":[{"fee_cents":3500},{"over_cents":1000000,"fee_cents":15000}]}`
-
-// Writes the input files, given each account's name, its other JSON members and its history.
-fn write_accounts(listed: [(Str, Str, Str)]) {
-  var objects = List<Text>()
-  for (name, members, lines) in listed {
-    objects.push("\{\"name\":\"{name}\",{members}}")
-    write_file("flows/{name}.csv", lines)
-  }
-
-  write_file("accounts.json", "[{objects.join(",")}]")
-}
-
 test "an overdraft is counted even if it pays no fee" with scenarios {
-  deep = `"floor_cents":400000,"overdraft":{"tiers":[{"over_cents":5000000,"fee_cents":3500}]}`
+  deep = `{"tiers":[{"over_cents":5000000,"fee_cents":3500}]}`
   stdout = """
     account  days   floor $  target $  fees $/day  idle $/day  cost $/day  at floor $/day  overdrafts/yr
     payroll    12      0.00    810.77      2.9189      0.1000      3.0189         11.6667          30.44
@@ -736,18 +797,14 @@ test "an overdraft is counted even if it pays no fee" with scenarios {
     inflows     3      0.00      0.00      0.0000      0.0000      0.0000          0.0000           0.00
 
     """
-  with_tool(() => {
-    write_accounts([
-      ("payroll", flat_fee, payroll_days),
-      ("nofee", no_fee, payables_days),
-      ("deep", deep, payables_days),
-      ("inflows", flat_fee, "2026-03-02,5000\n2026-03-03,0\n2026-03-04,70000\n"),
-    ])
-    expect run_command("accounts.json flows --rate 4.5") == CommandResult { stdout }
-  })
+  listed = [
+    account("payroll", payroll_days),
+    account("nofee", payables_days, overdraft: no_fee_json),
+    account("deep", payables_days, floor_cents: 400_000, overdraft: deep),
+    account("inflows", "2026-03-02,5000\n2026-03-03,0\n2026-03-04,70000\n"),
+  ]
+  with_accounts(listed, () => { expect run_at(4.5) == CommandResult { stdout } })
 }
-
-fn limited_to(limit: Str) -> Text { "\"max_overdrafts_per_year\":{limit},{flat_fee}" }
 
 test "a limit that isn't met raises the floor, and the report says what it costs" with scenarios {
   stdout = """
@@ -760,22 +817,16 @@ test "a limit that isn't met raises the floor, and the report says what it costs
     Limits hold $217,597.86 more, and cost $8,761.68 a year.
 
     """
-  with_tool(() => {
-    write_accounts([
-      ("payroll", limited_to("1"), payroll_days),
-      ("payables", payables_terms, payables_days),
-      ("slack", limited_to("31"), payroll_days),
-      ("exact", limited_to("30.44"), payroll_days),
-    ])
-    stderr = ["payroll", "slack", "exact"].map(name => too_short(name, 12)).join("")
-    expect run_command("accounts.json flows --rate 4.5") == CommandResult { stdout, stderr }
+  listed = [
+    account("payroll", payroll_days, limit: "1"),
+    payables(),
+    account("slack", payroll_days, limit: "31"),
+    account("exact", payroll_days, limit: "30.44"),
+  ]
+  with_accounts(listed, () => {
+    stderr = ["payroll", "slack", "exact"].map(name => too_short_notice(name, 12)).join("")
+    expect run_at(4.5) == CommandResult { stdout, stderr }
   })
-}
-
-fn dips_days() -> Text {
-  var lines = "2026-03-02,-50000\n2026-03-03,-3000000\n2026-03-04,-3000000\n2026-03-05,-20000000\n"
-  for day in 6..=28 { lines += "2026-03-{day.zero_pad(2)},1000\n" }
-  lines
 }
 
 test "the target is above the raised floor if that's cheaper" with scenarios {
@@ -788,16 +839,11 @@ test "the target is above the raised floor if that's cheaper" with scenarios {
     Limits hold $243,708.45 more, and cost $8,811.62 a year.
 
     """
-  with_tool(() => {
-    write_accounts([("dips", limited_to("30"), lines), ("tight", limited_to("4"), lines)])
-    stderr = too_short("dips", 27) + too_short("tight", 27)
-    expect run_command("accounts.json flows --rate 4.5") == CommandResult { stdout, stderr }
+  listed = [account("dips", lines, limit: "30"), account("tight", lines, limit: "4")]
+  with_accounts(listed, () => {
+    stderr = too_short_notice("dips", 27) + too_short_notice("tight", 27)
+    expect run_at(4.5) == CommandResult { stdout, stderr }
   })
-}
-
-// Returns the date that's so many days after 2026-03-02.
-fn date_after(days: Int) -> time.Date {
-  time.Date.of(2026, 3, 2)?.plus_days(days) else panic("that's within the calendar")
 }
 
 test "the limit columns are shown even if the only limited account has no row" with scenarios {
@@ -813,25 +859,29 @@ test "the limit columns are shown even if the only limited account has no row" w
     Limits hold $0.00 more, and cost $0.00 a year.
 
     """
-  stderr = "tuner: no target for lost: flows/lost.csv: no such file or folder\n"
-    + "tuner: flows/ops.csv:37: skipped: {BadLine.dollars.reason}\n"
-  with_tool(() => {
-    write_accounts([("lost", limited_to("1"), ""), ("ops", flat_fee, lines + "2026-08-28,oops\n")])
+  stderr = unreadable("lost", "no such file or folder") + skipped("ops", 37, BadLine.dollars.reason)
+  listed = [account("lost", "", limit: "1"), account("ops", lines + "2026-08-28,oops\n")]
+  with_accounts(listed, () => {
     scenarios.remove_file("flows/lost.csv")
-    expect run_command("accounts.json flows --rate 4.5")
-      == CommandResult { exit_code: 1, stdout, stderr }
+    expect run_at(4.5) == CommandResult { exit_code: 1, stdout, stderr }
   })
 }
 
-test "a limit of null changes nothing, and one with three places stops the run" with scenarios {
-  with_tool(() => {
-    write_file("accounts.json", accounts_file.replace(flat_fee, limited_to("null")))
-    expect run_command(command) == CommandResult { stdout: full_report }
+test "a limit of null changes nothing" with scenarios {
+  listed = [
+    account("ops", two_days, floor_cents: 10_000, limit: "null"),
+    account("tax", two_days, floor_cents: 5_000_001, limit: "null"),
+  ]
+  with_accounts(listed, () => {
+    expect run_at(3.65) == CommandResult { stdout: ops_and_tax_report }
+  })
+}
 
-    write_accounts([("payroll", limited_to("1.005"), payroll_days)])
-    stderr = `tuner: accounts.json: "[0].max_overdrafts_per_year": `
-      + "must have at most 2 digits after the point\n"
-    expect run_command(command) == CommandResult { exit_code: 2, stderr }
+test "a limit with three places stops the run" with scenarios {
+  stderr = `tuner: accounts.json: "[0].max_overdrafts_per_year": `
+    + "must have at most 2 digits after the point\n"
+  with_accounts([account("payroll", payroll_days, limit: "1.005")], () => {
+    expect run_at(3.65) == CommandResult { exit_code: 2, stderr }
   })
 }
 
@@ -846,17 +896,16 @@ test "the option limits each account that has no limit, and an account's own win
     Limits hold $647,893.95 more, and cost $26,467.02 a year.
 
     """
-  plain = each(Text(flat_fee), limited_to("null"))
-  with_tool(() => {
-    write_accounts([
-      ("plain", plain, payroll_days),
-      ("looser", limited_to("12"), payroll_days),
-      ("never", limited_to("0"), payroll_days),
-      ("any", limited_to("365"), payroll_days),
-    ])
-    stderr = ["plain", "looser", "never", "any"].map(name => too_short(name, 12)).join("")
-    expect run_command("accounts.json flows --rate 4.5 --max-overdrafts 2.5")
-      == CommandResult { stdout, stderr }
+  no_limit: Str? = each(none, "null")
+  listed = [
+    account("plain", payroll_days, limit: no_limit),
+    account("looser", payroll_days, limit: "12"),
+    account("never", payroll_days, limit: "0"),
+    account("any", payroll_days, limit: "365"),
+  ]
+  with_accounts(listed, () => {
+    stderr = ["plain", "looser", "never", "any"].map(name => too_short_notice(name, 12)).join("")
+    expect run_at(4.5, "--max-overdrafts 2.5") == CommandResult { stdout, stderr }
   })
 }
 
@@ -871,22 +920,21 @@ test "a mandated floor is raised only if it's too low, even where there's no fee
 
     """
   options = each("--max-overdrafts 0.5", "--max-overdrafts 9 --max-overdrafts=0.50")
-  with_tool(() => {
-    write_accounts([
-      ("high", "\"floor_cents\":30000000,{flat_fee}", payroll_days),
-      ("low", "\"floor_cents\":2000000,{flat_fee}", payroll_days),
-      ("nofee", no_fee, payables_days),
-    ])
-    stderr = too_short("high", 12) + too_short("low", 12) + too_short("nofee", 7)
-    expect run_command("accounts.json flows --rate 4.5 {options}")
-      == CommandResult { stdout, stderr }
+  listed = [
+    account("high", payroll_days, floor_cents: 30_000_000),
+    account("low", payroll_days, floor_cents: 2_000_000),
+    account("nofee", payables_days, overdraft: no_fee_json),
+  ]
+  with_accounts(listed, () => {
+    stderr =
+      too_short_notice("high", 12) + too_short_notice("low", 12) + too_short_notice("nofee", 7)
+    expect run_at(4.5, options) == CommandResult { stdout, stderr }
   })
 }
 
 test "the option brings the limit columns even if there are no accounts" with scenarios {
-  with_tool(() => {
-    write_accounts([])
-    lines = run_command("{command} --max-overdrafts 0").stdout.lines().map(line => Text(line))
+  with_accounts([], () => {
+    lines = run_at(3.65, "--max-overdrafts 0").stdout.lines().map(line => Text(line))
     expect lines[0].ends_with("overdrafts/yr  limit  unlimited $  limit $/yr")
     expect lines[1..] == ["", "Limits hold $0.00 more, and cost $0.00 a year."]
   })
@@ -894,9 +942,8 @@ test "the option brings the limit columns even if there are no accounts" with sc
 
 test "a bad --max-overdrafts is refused, even if no account would use it" with scenarios {
   value = each(" 365.01", " -1", "=-0.01", " 1.005", " NaN", " null", " 1,5", "=", "")
-  with_tool(() => {
-    write_accounts([("payroll", limited_to("1"), payroll_days)])
-    refused = run_command("accounts.json flows --rate 4.5 --max-overdrafts{value}")
+  with_accounts([account("payroll", payroll_days, limit: "1")], () => {
+    refused = run_at(4.5, "--max-overdrafts{value}")
     expect refused.exit_code == 2 and refused.stdout == ""
     expect refused.stderr.lines()[0].contains("--max-overdrafts")
   })
@@ -905,19 +952,21 @@ test "a bad --max-overdrafts is refused, even if no account would use it" with s
 test "179 days are too short for a limit and 180 aren't, counting quiet ones" with scenarios {
   var lines = ""
   for i in 0..36 { lines += "{date_after(5 * i)},-20000\n" }
-  with_tool(() => {
-    write_accounts([
-      ("short", limited_to("1"), "{lines}{date_after(178)},0\n"),
-      ("enough", limited_to("1"), "{lines}{date_after(179)},0\n"),
-      ("gap", limited_to("1"), "{lines}{date_after(400)},0\n"),
-    ])
-    run = run_command(command)
+  listed = [
+    account("short", "{lines}{date_after(178)},0\n", limit: "1"),
+    account("enough", "{lines}{date_after(179)},0\n", limit: "1"),
+    account("gap", "{lines}{date_after(400)},0\n", limit: "1"),
+  ]
+  with_accounts(listed, () => {
+    run = run_at(3.65)
     expect run.exit_code == 0
-    expect run.stderr == too_short("short", 179) + notice("gap", 224) + too_short("gap", 177)
+    expect run.stderr
+      == too_short_notice("short", 179)
+        + uncounted_notice("gap", 224)
+        + too_short_notice("gap", 177)
   })
 }
 
-const rent_days = "2026-03-02,-105000\n2026-03-03,0\n2026-03-04,0\n2026-03-05,20000\n2026-03-06,0\n"
 const escrow_days = "2026-03-02,5000\n2026-03-03,-12000\n2026-03-04,70000\n"
 
 fn petty_days() -> Text {
@@ -935,15 +984,14 @@ test "a step rounds each target, and the row has the rounded target's figures" w
     escrow       3  25,000.00  25,000.00      0.0000      3.0822      3.0822          3.0822           0.00
 
     """
-  with_tool(() => {
-    write_accounts([
-      ("payables", payables_terms, payables_days),
-      ("payroll", flat_fee, payroll_days),
-      ("rent", flat_fee, rent_days),
-      ("escrow", "\"floor_cents\":2500000,{flat_fee}", escrow_days),
-    ])
-    expect run_command("accounts.json flows --rate 4.5 --step-cents 10000")
-      == CommandResult { stdout }
+  listed = [
+    payables(),
+    account("payroll", payroll_days),
+    account("rent", rent_days),
+    account("escrow", escrow_days, floor_cents: 2_500_000),
+  ]
+  with_accounts(listed, () => {
+    expect run_at(4.5, "--step-cents 10000") == CommandResult { stdout }
   })
 }
 
@@ -956,15 +1004,14 @@ test "a large step rounds up where the nearer multiple would overdraw" with scen
     petty       30      0.00   1,000.00      0.0000      0.1233      0.1233          1.1667           0.00
 
     """
-  with_tool(() => {
-    write_accounts([
-      ("payables", payables_terms, payables_days),
-      ("payroll", flat_fee, payroll_days),
-      ("rent", flat_fee, rent_days),
-      ("petty", flat_fee, petty_days()),
-    ])
-    expect run_command("accounts.json flows --rate 4.5 --step-cents 100000")
-      == CommandResult { stdout }
+  listed = [
+    payables(),
+    account("payroll", payroll_days),
+    account("rent", rent_days),
+    account("petty", petty_days()),
+  ]
+  with_accounts(listed, () => {
+    expect run_at(4.5, "--step-cents 100000") == CommandResult { stdout }
   })
 }
 
@@ -976,14 +1023,9 @@ test "a small step rounds down where the two costs look the same" with scenarios
     dips        27      0.00     650.00      3.8906      0.0801      3.9707          5.1852          40.57
 
     """
-  with_tool(() => {
-    write_accounts([
-      ("payables", payables_terms, payables_days),
-      ("rent", flat_fee, rent_days),
-      ("dips", flat_fee, dips_days()),
-    ])
-    expect run_command("accounts.json flows --rate 4.5 --step-cents 500")
-      == CommandResult { stdout }
+  listed = [payables(), account("rent", rent_days), account("dips", dips_days())]
+  with_accounts(listed, () => {
+    expect run_at(4.5, "--step-cents 500") == CommandResult { stdout }
   })
 }
 
@@ -997,15 +1039,16 @@ test "a raised floor is a multiple of the step, and so is a target above it" wit
     Limits hold $251,300.00 more, and cost $9,402.80 a year.
 
     """
-  with_tool(() => {
-    write_accounts([
-      ("payroll", limited_to("1"), payroll_days),
-      ("dips", limited_to("30"), dips_days()),
-      ("payables", payables_terms, payables_days),
-    ])
-    stderr = too_short("payroll", 12) + too_short("dips", 27) + too_short("payables", 7)
-    expect run_command("accounts.json flows --rate 4.5 --step-cents 10000 --max-overdrafts 2")
-      == CommandResult { stdout, stderr }
+  listed = [
+    account("payroll", payroll_days, limit: "1"),
+    account("dips", dips_days(), limit: "30"),
+    payables(),
+  ]
+  with_accounts(listed, () => {
+    stderr = too_short_notice("payroll", 12)
+      + too_short_notice("dips", 27)
+      + too_short_notice("payables", 7)
+    expect run_at(4.5, "--step-cents 10000 --max-overdrafts 2") == CommandResult { stdout, stderr }
   })
 }
 
@@ -1019,15 +1062,14 @@ test "a limit is met or missed by the rounded target" with scenarios {
     Limits hold $100.00 more, and cost $0.11 a year.
 
     """
-  with_tool(() => {
-    write_accounts([
-      ("payables", "\"max_overdrafts_per_year\":1.2,{payables_terms}", payables_days),
-      ("rent", limited_to("0.03"), rent_days),
-      ("petty", flat_fee, petty_days()),
-    ])
-    stderr = too_short("payables", 7) + too_short("rent", 5)
-    expect run_command("accounts.json flows --rate 4.5 --step-cents 10000")
-      == CommandResult { stdout, stderr }
+  listed = [
+    payables(limit: "1.2"),
+    account("rent", rent_days, limit: "0.03"),
+    account("petty", petty_days()),
+  ]
+  with_accounts(listed, () => {
+    stderr = too_short_notice("payables", 7) + too_short_notice("rent", 5)
+    expect run_at(4.5, "--step-cents 10000") == CommandResult { stdout, stderr }
   })
 }
 
@@ -1040,22 +1082,18 @@ test "a step of 1 is the same as no step" with scenarios {
     Limits hold $217,597.86 more, and cost $8,761.68 a year.
 
     """
-  option = each("", " --step-cents 1", " --step-cents 500 --step-cents=1")
-  with_tool(() => {
-    write_accounts([
-      ("payroll", limited_to("1"), payroll_days),
-      ("payables", payables_terms, payables_days),
-    ])
-    stderr = too_short("payroll", 12)
-    expect run_command("accounts.json flows --rate 4.5{option}") == CommandResult { stdout, stderr }
+  option = each("", "--step-cents 1", "--step-cents 500 --step-cents=1")
+  listed = [account("payroll", payroll_days, limit: "1"), payables()]
+  with_accounts(listed, () => {
+    stderr = too_short_notice("payroll", 12)
+    expect run_at(4.5, option) == CommandResult { stdout, stderr }
   })
 }
 
 test "a floor that isn't a multiple stays the target if the next one costs more" with scenarios {
-  with_tool(() => {
-    write_file("accounts.json", "[\{\"name\":\"tax\",\"floor_cents\":5000001,{flat_fee}}]")
+  with_accounts([account("tax", two_days, floor_cents: 5_000_001)], () => {
     step = each(10_000, 100_000_000)
-    expect run_command("{command} --step-cents {step}") == CommandResult { stdout: tax_report }
+    expect run_at(3.65, "--step-cents {step}") == CommandResult { stdout: tax_report }
   })
 }
 
@@ -1073,9 +1111,8 @@ test "a bad --step-cents is refused" with scenarios {
     "=",
     "",
   )
-  with_tool(() => {
-    write_accounts([("payroll", flat_fee, payroll_days)])
-    refused = run_command("accounts.json flows --rate 4.5 --step-cents{value}")
+  with_accounts([account("payroll", payroll_days)], () => {
+    refused = run_at(4.5, "--step-cents{value}")
     expect refused.exit_code == 2 and refused.stdout == ""
     expect refused.stderr.lines()[0].contains("--step-cents")
   })
