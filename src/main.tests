@@ -10,6 +10,9 @@ pub data Listing { name: Text, object: Text, history: List<u8> }
 const flat_fee_json = `{"tiers":[{"fee_cents":3500}]}`
 pub const no_fee_json = `{"tiers":[]}`
 
+pub const two_tiers_json = `{"interest_percent":18,`
+  + `"tiers":[{"fee_cents":3500},{"over_cents":1000000,"fee_cents":15000}]}`
+
 // `limit` and `overdraft` are JSON. A floor or a limit that isn't given is left out of the file.
 pub fn account(
   name: Str,
@@ -138,9 +141,6 @@ pub fn dips_days() -> Text {
   lines
 }
 
-// It has a floor, two tiers and interest on its overdrafts.
 pub fn payables(limit: Str? = none) -> Listing {
-  overdraft = `{"interest_percent":18,`
-    + `"tiers":[{"fee_cents":3500},{"over_cents":1000000,"fee_cents":15000}]}`
-  account("payables", payables_days, floor_cents: 500_000, limit: limit, overdraft: overdraft)
+  account("payables", payables_days, floor_cents: 500_000, limit: limit, overdraft: two_tiers_json)
 }

@@ -5,8 +5,8 @@ import sim
 import time
 import server/scenarios { CommandResult, write_file }
 import ../main {
-  account, accounts_json, date_after, no_valid_flows, ops_and_tax, ops_and_tax_report, run_at,
-  tax_report, two_days, unreadable, with_accounts,
+  BadLine, account, accounts_json, date_after, no_valid_flows, ops_and_tax, ops_and_tax_report,
+  rent_days, run_at, skipped, tax_report, two_days, unreadable, with_accounts,
 }
 
 test "an account with no usable history is left out, and the others are tuned" with scenarios {
@@ -18,6 +18,27 @@ test "an account with no usable history is left out, and the others are tuned" w
     write_file("accounts.json", accounts_json(ops_and_tax()).replace("ops", "new"))
     missing = unreadable("new", "no such file or folder")
     expect run_at(3.65) == CommandResult { exit_code: 1, stdout, stderr: missing }
+  })
+}
+
+test "a history with only bad lines gives no target, and one with no account is ignored"
+    with scenarios {
+  listed = [
+    account("empty", "date,cents\n"),
+    account("rent", rent_days),
+    account("dollars", "2026-03-02,-1050.00\n"),
+  ]
+  stdout = """
+    account  days  floor $  target $  fees $/day  idle $/day  cost $/day  at floor $/day  overdrafts/yr
+    rent        5     0.00  1,394.23      0.0037      0.1719      0.1756          7.0000           0.04
+
+    """
+  stderr = no_valid_flows("empty")
+    + skipped("dollars", 1, BadLine.dollars.reason)
+    + no_valid_flows("dollars")
+  with_accounts(listed, () => {
+    write_file("flows/stray.csv", "oops\n")
+    expect run_at(4.5) == CommandResult { exit_code: 1, stdout, stderr }
   })
 }
 

@@ -2,13 +2,26 @@
 import server/scenarios { CommandResult, write_file }
 import ../main {
   BadLine, account, added_up_notice, ops_and_tax, ops_and_tax_report, repeats, run_at, skipped,
-  two_days, with_accounts, with_example,
+  two_days, two_tiers_json, with_accounts, with_example,
 }
 
 test "a history may come from a spreadsheet, in any order" with scenarios {
   lines = "\u{feff}Date,Cents\r\n2026-03-03,100000\r\n\r\n2026-03-02,-100000"
   with_accounts(ops_and_tax(lines), () => {
     expect run_at(3.65) == CommandResult { stdout: ops_and_tax_report }
+  })
+}
+
+test "a spreadsheet's cells may have spaces around them, and a sign" with scenarios {
+  lines = "\u{feff}Date, Cents\r\n2026-03-09,+310000\r\n\r\n 2026-03-06 , -1275025 \r\n"
+    + "2026-03-05,-96040"
+  stdout = """
+    account  days   floor $   target $  fees $/day  idle $/day  cost $/day  at floor $/day  overdrafts/yr
+    ops         5  2,500.00  15,980.34      0.0398      1.4229      1.4627         21.5230           0.41
+
+    """
+  with_accounts([account("ops", lines, floor_cents: 250_000, overdraft: two_tiers_json)], () => {
+    expect run_at(3.25) == CommandResult { stdout }
   })
 }
 
@@ -31,6 +44,21 @@ test "each bad line is reported by number, and changes no target" (
   exit_code: u8 = if before.is_empty() and after.is_empty() { 0 } else { 1 }
   with_accounts(ops_and_tax(file), () => {
     expect run_at(3.65) == CommandResult { exit_code, stdout: ops_and_tax_report, stderr }
+  })
+}
+
+test "a line is skipped if it or its day's total is beyond 10^15 cents" with scenarios {
+  lines = "2026-03-02,1000000000000000\n2026-03-02,1\n2026-03-03,-1000000000000001\n"
+    + "2026-03-04,-90000\n"
+  stdout = """
+    account  days  floor $  target $  fees $/day  idle $/day  cost $/day  at floor $/day  overdrafts/yr
+    ops         3     0.00  1,212.78      0.0030      0.1495      0.1525         11.6667           0.03
+
+    """
+  stderr = skipped("ops", 2, "the day's lines add up to more than 10^15 cents")
+    + skipped("ops", 3, BadLine.dollars.reason)
+  with_accounts([account("ops", lines)], () => {
+    expect run_at(4.5) == CommandResult { exit_code: 1, stdout, stderr }
   })
 }
 

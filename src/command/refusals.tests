@@ -1,6 +1,8 @@
 // Mistakes in the accounts file or on the command line, which stop the run.
 import server/scenarios { CommandResult, run_command, write_file }
-import ../main { account, accounts_json, ops_and_tax, payroll_days, run_at, with_accounts }
+import ../main {
+  account, accounts_json, ops_and_tax, payroll_days, rent_days, run_at, with_accounts,
+}
 
 test "a bad accounts file stops the run, and no target is printed" with scenarios {
   with_accounts(ops_and_tax(), () => {
@@ -12,6 +14,27 @@ test "a bad accounts file stops the run, and no target is printed" with scenario
     negative = "tuner: accounts.json: \"[1].floor_cents\": must be 0 to 1000000000000000\n"
     expect run_at(3.65) == CommandResult { exit_code: 2, stderr: negative }
   })
+}
+
+test "a misspelled floor stops the run, though the account before it is good" with scenarios {
+  file = `[{"name": "rent", "overdraft": {"tiers": [{"fee_cents": 3500}]}}, `
+    + `{"name": "tax", "floor": 5000000, "overdraft": {"tiers": [{"fee_cents": 3500}]}}]`
+  stderr = `tuner: accounts.json: "[1]": line 1: `
+    + "the name at column 83 isn't allowed here. Did you mean floor_cents?\n"
+  with_accounts([account("rent", rent_days), account("tax", rent_days)], () => {
+    write_file("accounts.json", file)
+    expect run_at(4.5) == CommandResult { exit_code: 2, stderr }
+  })
+}
+
+test "two accounts with one name stop the run" with scenarios {
+  listed = [
+    account("rent", rent_days),
+    account("ops", rent_days),
+    account("rent", rent_days, floor_cents: 100),
+  ]
+  stderr = "tuner: accounts.json: two accounts are named rent\n"
+  with_accounts(listed, () => { expect run_at(4.5) == CommandResult { exit_code: 2, stderr } })
 }
 
 test "a limit with three places stops the run" with scenarios {
@@ -27,6 +50,13 @@ test "the rate is required, and has to be in range" with scenarios {
   with_accounts(ops_and_tax(), () => {
     refused = run_command("accounts.json flows{rate}")
     expect refused.exit_code == 2 and refused.stdout == "" and refused.stderr.contains("--rate")
+  })
+}
+
+test "a negative rate is refused with the range that's allowed" with scenarios {
+  stderr = "tuner: --rate must be 0 to 10000 (see --help)\n"
+  with_accounts([account("rent", rent_days)], () => {
+    expect run_command("accounts.json flows --rate=-0.5") == CommandResult { exit_code: 2, stderr }
   })
 }
 

@@ -74,6 +74,26 @@ test "a floor that isn't a multiple stays the target if the next one costs more"
   })
 }
 
+test "a large step can leave the target at a floor that overdraws often" with scenarios {
+  listed = [
+    account("tax", rent_days, floor_cents: 5_000_001),
+    account(
+      "ops",
+      "2026-03-02,-1000000\n2026-03-03,0\n2026-03-04,0\n2026-03-05,0\n",
+      floor_cents: 500_000,
+    ),
+  ]
+  stdout = """
+    account  days    floor $   target $  fees $/day  idle $/day  cost $/day  at floor $/day  overdrafts/yr
+    tax         5  50,000.01  50,000.01      0.0000      6.1644      6.1644          6.1644           0.00
+    ops         4   5,000.00   5,000.00      8.7500      0.6164      9.3664          9.3664          91.25
+
+    """
+  with_accounts(listed, () => {
+    expect run_at(4.5, "--step-cents 10000000") == CommandResult { stdout }
+  })
+}
+
 test "a step of 1 is the same as no step" with scenarios {
   stdout = """
     account   days     floor $    target $  fees $/day  idle $/day  cost $/day  at floor $/day  overdrafts/yr  limit  unlimited $  limit $/yr

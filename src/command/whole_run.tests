@@ -1,9 +1,9 @@
-// All of the rules together: the order of the messages, and a plain model of a whole run.
+// All of the rules together: the notices' order, repeated options, and a plain model of a run.
 import json
 import server/scenarios { CommandResult }
 import ../accounts { Account, Schedule, Tier }
 import ../main {
-  BadLine, Listing, account, added_up_notice, no_valid_flows, repeats, run_at, skipped,
+  BadLine, Listing, account, added_up_notice, no_valid_flows, rent_days, repeats, run_at, skipped,
   too_short_notice, uncounted_notice, with_accounts,
 }
 import ../model { Flows }
@@ -25,6 +25,20 @@ test "the notices come in order: uncounted dates, added-up lines, a short histor
     + too_short_notice("ops", 3)
   with_accounts([account("ops", lines)], () => {
     expect run_at(4.5, "--max-overdrafts 1") == CommandResult { stdout, stderr }
+  })
+}
+
+test "an option that's given twice has its last value" with scenarios {
+  options = "--step-cents 500 --max-overdrafts 7 --rate 0 --step-cents=10000 --max-overdrafts=1.500"
+  stdout = """
+    account  days    floor $   target $  fees $/day  idle $/day  cost $/day  at floor $/day  overdrafts/yr  limit  unlimited $  limit $/yr
+    tax         5  50,000.01  50,100.00      0.0000      0.0000      0.0000          0.0000           0.00   1.50    50,100.00        0.00
+
+    Limits hold $0.00 more, and cost $0.00 a year.
+
+    """
+  with_accounts([account("tax", rent_days, floor_cents: 5_000_001)], () => {
+    expect run_at(9.0, options) == CommandResult { stdout, stderr: too_short_notice("tax", 5) }
   })
 }
 
