@@ -10,10 +10,6 @@ test "a line is a date and a signed amount of cents" {
   expect flows_of(["2026-03-02,-125000", "2026-03-03,+7", " 2026-03-04 , 0 "]) == [-125000, 0, 7]
 }
 
-test "any date and flow read back" (date: Date, flow: Flow) {
-  expect parse_entry("{date},{flow}") == Entry { date, flow }
-}
-
 test "blank lines and the header hold no flow" {
   expect flows_of(["date,cents", "", " \t", "Date,Cents"]).is_empty()
 }

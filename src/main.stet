@@ -5,7 +5,8 @@ import cli
 import io
 import system
 import ./accounts { Account }
-import ./history { History, Problem }
+import ./history { History }
+import ./history_format
 import ./model { Flows }
 import ./money { Overdrafts, Percent, Step }
 import ./report
@@ -37,9 +38,6 @@ const exit_output_lost: u8 = 3
 // With fewer days than this, an account may overdraw far more often than its limit.
 const min_days_for_limit = 180
 
-// A spreadsheet may put this at the start of a history.
-const byte_order_mark = "\u{feff}"
-
 // `is_complete` is false once a line or an account has been left out.
 type Run { tunings: List<Tuning> = [], is_complete: Bool = true }
 
@@ -67,7 +65,7 @@ fn Run.read_history(edit self, file: Path) -> History {
 
   contents = read_unchanged(file)
   var read_so_far = History.new()
-  for index, line in (contents.strip_prefix(byte_order_mark) else contents).lines() {
+  for index, line in history_format.split_lines(contents) {
     read_so_far.add_line(line) catch problem {
       @leave_out("{file}:{index + 1}: skipped: {problem.message}")
     }
