@@ -5,6 +5,7 @@ import cli
 import io
 import system
 import ./accounts { Account }
+import ./gaps
 import ./history { History }
 import ./history_format
 import ./model { Flows }
@@ -80,7 +81,7 @@ fn history_file(histories: Path, account: Account) -> Path { "{histories}/{accou
 fn note_uncounted(account: Account, dates: Size) {
   if dates == 0 { return }
 
-  long_runs = "runs of more than {history.max_quiet_run} missing dates"
+  long_runs = "runs of more than {gaps.max_quiet_run} missing dates"
   complain("{account.name}: {dates} dates are uncounted, in {long_runs}")
 }
 
