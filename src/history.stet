@@ -1,9 +1,10 @@
 // An account's history: the entries that have been counted, and each day's net flow.
 import time { Date }
-import ./gaps { Gaps }
+import ./gaps
 import ./history_format {
   Entry, Problem, is_blank, is_filler, is_header, parse_entry, spelled_entry,
 }
+import ./model { Flows }
 import ./money { Flow }
 
 pub type History {
@@ -82,31 +83,41 @@ pub fn History.add_line(edit self, line: [u8]) {
   if not is_filler(line) { @add(parse_entry(line)) }
 }
 
+// What a history comes to, once all of its lines have been read.
+pub data Summary {
+  flows: Flows,  // each day's net flow, with 0 for a quiet day
+  uncounted_dates: Size,
+  shared_dates: List<Date>,
+}
+
 // The day numbers of the dates that have a counted line.
 spec fn History.listed(self) -> [Int] { @by_date.keys().map(date => Int(date.day_number())) }
 
-pub fn History.gaps(self) -> Gaps {
-  claim result.quiet == gaps.quiet_days(@listed())
-  claim result.uncounted == gaps.uncounted_days(@listed())
-
-  gaps.find(@by_date.keys().map(date => Int(date.day_number())))
-}
-
-// Returns each day's net flow, with 0 for a quiet day. They're sorted, so that neither the order of
-// the lines nor which zeros are listed can affect how a sum of floats rounds.
-pub fn History.flows(self) -> List<Flow> {
-  // Each day is given once, even if another day has the same flow.
-  spec quiet_days = @gaps().quiet
-  claim result.size == @by_date.size + quiet_days
-  claim every flow: Flow {
-    result.count(given => given == flow)
+// Whether `flows` is in order, and has each day once, even if another day has the same flow.
+spec fn History.has_flows(self, flows: [Flow]) -> Bool {
+  quiet_days = gaps.quiet_days(@listed())
+  flows.is_sorted() and flows.size == @by_date.size + quiet_days and every flow: Flow {
+    flows.count(given => given == flow)
       == @by_date.entry_list().count(day => day.value == flow)
         + if flow == 0 { quiet_days } else { 0 }
   }
+}
 
-  claim result.is_sorted()
+// Returns none if no line was counted.
+pub fn History.summary(self) -> Summary? {
+  claim (result is none) == @by_date.is_empty()
+  claim if result is some(summary) {
+    @has_flows(summary.flows)
+      and summary.uncounted_dates == gaps.uncounted_days(@listed())
+      and summary.shared_dates == @shared_dates.keys()
+  }
 
-  (@by_date.values() + List.filled(@gaps().quiet, Flow(0))).sorted()
+  missing = gaps.find(@by_date.keys().map(date => Int(date.day_number())))
+
+  // They're sorted, so that neither the order of the lines nor which zeros are listed can affect
+  // how a sum of floats rounds.
+  flows = try Flows.of((@by_date.values() + List.filled(missing.quiet, Flow(0))).sorted())
+  Summary { flows, uncounted_dates: missing.uncounted, shared_dates: @shared_dates.keys() }
 }
 
 // This is only here for its claim, since a lemma can't call a method that edits.
@@ -118,7 +129,7 @@ pub fn listing_a_quiet_date_changes_no_flow(before: History, date: Date) -> Bool
   var after = copy before
   after.add(Entry { date, flow: 0 })
   proof zero_replaces_quiet_day(before, date.day_number(), after)
-  after.flows() == before.flows()
+  after.summary()?.flows == before.summary()?.flows
 }
 
 proof fn zero_replaces_quiet_day(before: History, day: time.DayNumber, after: History) {
@@ -126,8 +137,10 @@ proof fn zero_replaces_quiet_day(before: History, day: time.DayNumber, after: Hi
   require after.listed() == before.listed() + [day]
   require after.by_date.values() == before.by_date.values() + [0]
 
-  claim after.flows() == before.flows()
+  claim after.summary()?.flows == before.summary()?.flows
 
   gaps.one_less_is_quiet(before.listed(), day)
-  permutation_sorted(after.flows(), before.flows(), (a, b) => a < b)
+  if after.summary() is some(with_zero) and before.summary() is some(without) {
+    permutation_sorted(with_zero.flows, without.flows, (a, b) => a < b)
+  }
 }

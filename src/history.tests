@@ -1,10 +1,20 @@
+import ./gaps { Gaps }
+
 fn history_of(lines: [Str]) -> History {
   var history = History.new()
   for line in lines { history.add_line(line) }
   history
 }
 
+fn History.flows(self) -> List<Flow> { @summary()?.flows else [] }
+
 fn flows_of(lines: [Str]) -> List<Flow> { history_of(lines).flows() }
+
+fn gaps_of(lines: [Str]) -> Gaps {
+  history = history_of(lines)
+  summary = history.summary() else panic("a line was counted")
+  Gaps { quiet: summary.flows.size - history.by_date.size, uncounted: summary.uncounted_dates }
+}
 
 test "a line is a date and a signed amount of cents" {
   expect flows_of(["2026-03-02,-125000", "2026-03-03,+7", " 2026-03-04 , 0 "]) == [-125000, 0, 7]
@@ -69,15 +79,15 @@ test "a run of up to four missing dates is quiet days, and none of a longer run 
 }
 
 test "a date whose lines come to 0 ends a run like any other" {
-  expect history_of(["2026-03-01,5", "2026-03-06,8", "2026-03-06,-8", "2026-03-11,0"]).gaps()
+  expect gaps_of(["2026-03-01,5", "2026-03-06,8", "2026-03-06,-8", "2026-03-11,0"])
     == Gaps { quiet: 8 }
 }
 
 test "missing dates are counted by the calendar" {
-  expect history_of(["2028-02-25,1", "2028-03-02,1"]).gaps() == Gaps { uncounted: 5 }
-  expect history_of(["2100-02-25,1", "2100-03-02,1"]).gaps() == Gaps { quiet: 4 }
-  expect history_of(["1969-12-30,1", "1970-01-02,1"]).gaps() == Gaps { quiet: 2 }
-  expect history_of(["9999-12-31,1", "0000-01-01,1"]).gaps() == Gaps { uncounted: 3_652_423 }
+  expect gaps_of(["2028-02-25,1", "2028-03-02,1"]) == Gaps { uncounted: 5 }
+  expect gaps_of(["2100-02-25,1", "2100-03-02,1"]) == Gaps { quiet: 4 }
+  expect gaps_of(["1969-12-30,1", "1970-01-02,1"]) == Gaps { quiet: 2 }
+  expect gaps_of(["9999-12-31,1", "0000-01-01,1"]) == Gaps { uncounted: 3_652_423 }
 }
 
 test "a line needs a comma" {

@@ -8,7 +8,6 @@ import ./accounts { Account }
 import ./gaps
 import ./history { History }
 import ./history_format
-import ./model { Flows }
 import ./money { Overdrafts, Percent, Step }
 import ./report
 import ./tuning { Tuning }
@@ -115,7 +114,7 @@ fn Run.tune(edit self, account: Account, histories: Path, rate: Percent, step: S
       and given_rate == rate
       and given_step == step
       and last Run.read_history returned days
-      and flows == days.flows()
+      and days.summary()?.flows == flows
   }
 
   // It either gets the row that it was tuned to, or is left out with a message.
@@ -142,12 +141,12 @@ fn Run.tune(edit self, account: Account, histories: Path, rate: Percent, step: S
     return @leave_out("no target for {account.name}: {e.unquoted()}")
   }
 
-  flows = Flows.of(days.flows())
-    else return @leave_out("no target for {account.name}: {file} has no valid flows")
-  note_uncounted(account, days.gaps().uncounted)
+  summary =
+    days.summary() else return @leave_out("no target for {account.name}: {file} has no valid flows")
+  note_uncounted(account, summary.uncounted_dates)
   note_added_up(account, days)
-  note_short_history(account, flows.size)
-  tuned = tuning.tune(account, flows, rate, step)
+  note_short_history(account, summary.flows.size)
+  tuned = tuning.tune(account, summary.flows, rate, step)
   prove is_row_for(tuned, account, none)  // This follows from what `tuning.tune` claims.
   @tunings.push(tuned)
 }
