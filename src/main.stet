@@ -5,10 +5,10 @@ import cli
 import io
 import system
 import ./accounts { Account }
-import ./gaps
-import ./history { History }
+import ./history { History, Summary }
 import ./history_format
 import ./money { Overdrafts, Percent, Step }
+import ./notices { Notice }
 import ./report
 import ./tuning { Tuning }
 
@@ -34,9 +34,6 @@ Options is cli.Cli {
 const exit_incomplete: u8 = 1
 const exit_bad_input: u8 = 2
 const exit_output_lost: u8 = 3
-
-// With fewer days than this, an account may overdraw far more often than its limit.
-const min_days_for_limit = 180
 
 // `is_complete` is false once a line or an account has been left out.
 type Run { tunings: List<Tuning> = [], is_complete: Bool = true }
@@ -76,81 +73,49 @@ fn Run.read_history(edit self, file: Path) -> History {
 
 fn history_file(histories: Path, account: Account) -> Path { "{histories}/{account.name}.csv" }
 
-// This is only a notice, so it leaves the run complete.
-fn note_uncounted(account: Account, dates: Size) {
-  if dates == 0 { return }
-
-  long_runs = "runs of more than {gaps.max_quiet_run} missing dates"
-  complain("{account.name}: {dates} dates are uncounted, in {long_runs}")
-}
-
-// Lines that share a date may be two payments, or two versions of one day. Only the user can tell.
-fn note_added_up(account: Account, days: History) {
-  claim Log.line.calls.size == if days.shared_dates.is_empty() { 0 } else { 1 }
-
-  earliest = days.shared_dates.keys().min() else return
-  count = days.shared_dates.size
-  dates = if count == 1 { "date" } else { "dates" }
-  complain("{account.name}: lines were added up on {count} {dates} (earliest {earliest})")
-}
-
-// This is only a notice too.
-fn note_short_history(account: Account, days: Size) {
-  spec is_due = account.max_overdrafts_per_year is not none and days < 180
-  claim Log.line.calls.size == if is_due { 1 } else { 0 }
-
-  if account.max_overdrafts_per_year is none or days >= min_days_for_limit { return }
-
-  counted = "{days} of {min_days_for_limit} days"
-  complain("{account.name}: the history is too short to rely on the limit, with {counted}")
-}
-
-// An account with no usable history gets no target, since any figure would be a guess.
-fn Run.tune(edit self, account: Account, histories: Path, rate: Percent, step: Step) {
-  // The account is tuned by its own floor, fees and history, and only if that was read to the end.
+// Leaves the account out if it has no usable history, since any target would be a guess.
+fn Run.read_summary(edit self, account: Account, histories: Path) -> Summary? {
+  // The summary is of the account's own history, and only if that was read to the end.
   claim before Run.read_history(_, file) { file == history_file(histories, account) }
-  claim before tuning.tune(tuned, flows, given_rate, given_step) {
-    tuned == account
-      and given_rate == rate
-      and given_step == step
-      and last Run.read_history returned days
-      and days.summary()?.flows == flows
-  }
-
-  // It either gets the row that it was tuned to, or is left out with a message.
-  claim if tuning.tune called {
-    last tuning.tune returned row
-      and @tunings == old @tunings + [row]
-      and is_row_for(row, account, none)
+  claim if result is some(summary) {
+    last Run.read_history returned whole and whole.summary() == summary
   } else {
-    @tunings == old @tunings and not @is_complete and Log.line called
+    not @is_complete and Log.line called
   }
 
-  // Its history is looked at once for lines that were added up, and only if it gets a row.
-  claim note_added_up.calls.size == if tuning.tune called { 1 } else { 0 }
-  claim before note_added_up(noted, told) {
-    noted == account
-      and last Run.read_history returned days
-      and days.shared_dates == told.shared_dates
-  }
-
+  // A run that skips a line isn't complete, and one that isn't complete stays so.
   claim if @is_complete { old @is_complete and History.add_line never failed }
 
   file = history_file(histories, account)
-  days = @read_history(file) catch e {
-    return @leave_out("no target for {account.name}: {e.unquoted()}")
+  whole = @read_history(file) catch e {
+    @leave_out("no target for {account.name}: {e.unquoted()}")
+    return none
   }
 
-  summary =
-    days.summary() else return @leave_out("no target for {account.name}: {file} has no valid flows")
-  note_uncounted(account, summary.uncounted_dates)
-  note_added_up(account, days)
-  note_short_history(account, summary.flows.size)
-  tuned = tuning.tune(account, summary.flows, rate, step)
-  prove is_row_for(tuned, account, none)  // This follows from what `tuning.tune` claims.
-  @tunings.push(tuned)
+  summary = whole.summary()
+  if summary is none {
+    @leave_out("no target for {account.name}: {file} has no valid flows")
+  }
+
+  summary
 }
 
+fn give_notice(account: Account, notice: Notice) {
+  claim Log.line.calls.size == 1
+
+  complain("{account.name}: {notice.message()}")
+}
+
+fn give_notices(account: Account, summary: Summary) {
+  // Each notice that's due is given, and nothing else is.
+  spec due = notices.due(account, summary)
+  claim give_notice.calls.size == due.size
+  claim every notice in due { give_notice(account, notice) called }
+
+  for notice in notices.due(account, summary) { give_notice(account, notice) }
+}
+
+// Whether the row keeps to the account's floor, and to its own limit or else the default one.
 spec fn is_row_for(row: Tuning, account: Account, default_limit: Overdrafts?) -> Bool {
   row.name == account.name
     and row.floor.balance >= account.floor_cents
@@ -164,6 +129,34 @@ spec fn is_row_for(row: Tuning, account: Account, default_limit: Overdrafts?) ->
 spec fn has_row_for_each(rows: [Tuning], listed: [Account], default_limit: Overdrafts?) -> Bool {
   rows.size == listed.size
     and every i in 0..rows.size { is_row_for(rows[i], listed[i], default_limit) }
+}
+
+fn Run.tune(edit self, account: Account, histories: Path, rate: Percent, step: Step) {
+  // The account's row and its notices both come from its own floor, fees and history.
+  claim before tuning.tune(tuned, flows, given_rate, given_step) {
+    tuned == account
+      and given_rate == rate
+      and given_step == step
+      and last Run.read_summary(_, account, histories) returned some(summary)
+      and flows == summary.flows
+      and give_notices(account, summary) called
+  }
+
+  // It either gets the row that it was tuned to, or is left out with a message and no notices.
+  claim if tuning.tune called {
+    last tuning.tune returned row
+      and @tunings == old @tunings + [row]
+      and is_row_for(row, account, none)
+      and give_notices.calls.size == 1
+  } else {
+    @tunings == old @tunings and not @is_complete and Log.line called and give_notices never called
+  }
+
+  summary = @read_summary(account, histories) else return
+  give_notices(account, summary)
+  tuned = tuning.tune(account, summary.flows, rate, step)
+  prove is_row_for(tuned, account, none)  // This follows from what `tuning.tune` claims.
+  @tunings.push(tuned)
 }
 
 fn main() -> u8 {
