@@ -3,7 +3,7 @@ import ./model
 
 fn tuning_of(name: accounts.Name, floor_cents: money.Cents) -> Tuning {
   overdraft = Schedule { tiers: [Tier { fee_cents: 3500 }] }
-  tuning.tune(Account { name, floor_cents, overdraft }, [-100_000, 100_000], 3.65)
+  tuning.tune(Account { name, floor_cents, overdraft }, [-100_000, 100_000], 3.65, step: 1)
 }
 
 test "each account has a row, in dollars" {
@@ -29,7 +29,7 @@ test "as printed, the target keeps to the floor and the limit, and costs no more
   flows: model.Flows,
   rate: money.Percent,
 ) {
-  printed = render([tuning.tune(Account { ..account, name: "a" }, flows, rate)], false)
+  printed = render([tuning.tune(Account { ..account, name: "a" }, flows, rate, step: 1)], false)
   cells = printed.lines()[1].words().list()
   [_, floor, target, fees, idle, cost, floor_cost, overdrafts] =
     cells[1..].map(digits_of) else panic("a row has eight numbers")
@@ -51,7 +51,7 @@ test "as printed, a limit's figures follow from the rows with and without it" (
 ) {
   unlimited = Account { ..account, name: "a", max_overdrafts_per_year: none }
   limited = Account { ..unlimited, max_overdrafts_per_year: limit }
-  tunings = [unlimited, limited, limited].map(given => tuning.tune(given, flows, rate))
+  tunings = [unlimited, limited, limited].map(given => tuning.tune(given, flows, rate, step: 1))
   lines = render(tunings, true).lines()
   before = lines[1].words().list()
   after = lines[2].words().list()
@@ -71,7 +71,7 @@ test "as printed, a limit's figures follow from the rows with and without it" (
 
 test "the limits' totals may pass 64 bits" {
   account = Account { name: "a", max_overdrafts_per_year: 0, overdraft: Schedule { tiers: [] } }
-  largest = tuning.tune(account, [-money.max_cents], 10_000)
+  largest = tuning.tune(account, [-money.max_cents], 10_000, step: 1)
   printed = render(List.filled(10_000, largest), true)
   lines = printed.lines()
 

@@ -32,8 +32,11 @@ pub type Tuning {
   pub readonly target: Quote,
   pub readonly limit: Limit?,
 }
+  // The target is never below the floor, and never costs more.
   claim @target.balance >= @floor.balance
   claim @target.fees + @target.idle <= @floor.fees + @floor.idle
+
+  // A limit is always met, and never lowers the target.
   claim if @limit is some(limit) {
     @target.overdrafts <= limit.most and @target.balance >= limit.unlimited.balance
   }
@@ -50,8 +53,8 @@ fn quote(model: Model, balance: Balance) -> Quote {
   }
 }
 
-// Tunes an account to the cent, as if `least` were its mandated floor and it had no limit.
-fn tune_from(name: Str, model: Model, least: Balance) -> Tuning {
+// Finds the exact target, with `least` as the floor.
+fn tune_to_the_cent(name: Str, model: Model, least: Balance) -> Tuning {
   claim result.name == name and result.days == model.flows.size and result.limit is none
 
   // Both costs are the model's own, so neither is adjusted to make the target look better.
@@ -113,54 +116,53 @@ fn Tuning.rounded(self, model: Model, step: Step) -> Tuning {
   Tuning { ..self, target: if multiple.total() <= @floor.total() { multiple } else { @floor } }
 }
 
-pub fn tune(account: Account, flows: Flows, rate: Percent, step: Step = 1) -> Tuning {
-  spec given = Model { flows, overdraft: account.overdraft, rate }
-  claim result.name == account.name and result.days == flows.size
-  claim result.target.balance >= account.floor_cents
+// Tunes an account as if `least` were its mandated floor and it had no limit.
+fn tune_without_limit(name: Str, model: Model, least: Balance, step: Step) -> Tuning {
+  // The claims of `tune` call this too, so they couldn't catch a slip in it.
+  claim result == tune_to_the_cent(name, model, least).rounded(model, step)
 
   // Each figure in the row is that of the balance that's shown with it.
-  claim result.floor == quote(given, result.floor.balance)
-  claim result.target == quote(given, result.target.balance)
-  claim if result.limit is some(limit) { limit.unlimited == quote(given, limit.unlimited.balance) }
+  claim result.floor == quote(model, least) and result.target == quote(model, result.target.balance)
 
-  // The only target that isn't a round amount is the mandated floor, and a step of 1 rounds
-  // nothing.
+  tune_to_the_cent(name, model, least).rounded(model, step)
+}
+
+pub fn tune(account: Account, flows: Flows, rate: Percent, step: Step) -> Tuning {
+  spec model = Model { flows, overdraft: account.overdraft, rate }
+
+  // Neither the target nor the floor that's shown is ever below the mandated floor.
+  claim result.target.balance >= account.floor_cents and result.floor.balance >= account.floor_cents
+
+  // The only target that isn't a round amount is the mandated floor.
   claim result.target.balance % step == 0 or result.target.balance == account.floor_cents
-  claim if step == 1 {
-    result.target == tune_from(account.name, given, result.floor.balance).target
-  }
 
   // The account is tuned just as if the floor that's shown were its mandated one.
-  spec from_floor = tune_from(account.name, given, result.floor.balance).rounded(given, step)
-  claim result.floor == from_floor.floor and result.target == from_floor.target
+  spec from_floor = tune_without_limit(account.name, model, result.floor.balance, step)
+  claim result == Tuning { ..from_floor, limit: result.limit }
 
   // That is the mandated one, unless the target that it gives is over the limit. Then it's a
   // multiple that meets the limit, where a step less wouldn't, or would be below that target.
-  spec without_limit = tune_from(account.name, given, account.floor_cents).rounded(given, step)
-  claim if account.max_overdrafts_per_year is some(most)
-      and without_limit.target.overdrafts > most {
+  spec unlimited = tune_without_limit(account.name, model, account.floor_cents, step)
+  claim if account.max_overdrafts_per_year is some(most) and unlimited.target.overdrafts > most {
     result.floor.balance % step == 0
       and result.floor.overdrafts <= most
-      and given.overdrafts_at(max(result.floor.balance - step, without_limit.target.balance)) > most
+      and model.overdrafts_at(max(result.floor.balance - step, unlimited.target.balance)) > most
   } else {
-    result.floor == without_limit.floor and result.target == without_limit.target
+    result.floor.balance == account.floor_cents
   }
 
+  // The row has the account's limit, and the target that it would get otherwise.
   claim result.limit
-    == account.max_overdrafts_per_year.map(most => Limit { most, unlimited: without_limit.target })
-
-  // A limit never lowers a target or a floor.
-  claim result.target.balance >= without_limit.target.balance
-  claim result.floor.balance >= account.floor_cents
+    == account.max_overdrafts_per_year.map(most => Limit { most, unlimited: unlimited.target })
 
   model = Model { flows, overdraft: account.overdraft, rate }
-  unlimited = tune_from(account.name, model, account.floor_cents).rounded(model, step)
+  unlimited = tune_without_limit(account.name, model, account.floor_cents, step)
   most = account.max_overdrafts_per_year else return unlimited
   limit = Limit { most, unlimited: unlimited.target }
   if unlimited.target.overdrafts <= most { return Tuning { ..unlimited, limit } }
 
   raised_floor = search.least_balance_within(model, most, unlimited.target.balance, step)
-  limited = tune_from(account.name, model, raised_floor).rounded(model, step)
+  limited = tune_without_limit(account.name, model, raised_floor, step)
   if limited.target.overdrafts > most { panic("more cash never overdraws more often") }
   Tuning { ..limited, limit }
 }

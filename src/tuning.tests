@@ -10,7 +10,7 @@ fn account_with(floor_cents: Cents, fee_cents: Cents, interest_percent: Percent 
 
 test "the target and the floor are both priced" {
   // The floor pays $35 on one day in two, and forgoes 0.01% of $100 a day.
-  tuning = tune(account_with(10_000, 3500), [-100_000, 100_000], 3.65)
+  tuning = tune(account_with(10_000, 3500), [-100_000, 100_000], 3.65, step: 1)
   expect tuning.floor == Quote { balance: 10_000, fees: 17.5, idle: 0.01, overdrafts: 182.5 }
 
   // The slope is 0 where the normal density is 1/1750, which is 3.61896 deviations out.
@@ -25,12 +25,12 @@ test "a cost is rounded to the nearest hundredth of a cent" (units: u32) {
 test "a saving too small to report leaves the target at the floor" {
   account = account_with(0, 0, interest_percent: 20)
   expect search.cheapest_target(Model { flows: [-5], overdraft: account.overdraft, rate: 5 }, 0) > 0
-  expect tune(account, [-5], 5).target.balance == 0
+  expect tune(account, [-5], 5, step: 1).target.balance == 0
 }
 
 test "the largest amounts and rates can be priced" {
   account = account_with(each(0, max_cents), max_cents, interest_percent: 10_000)
-  tuning = tune(account, [-max_cents], each(0, 0.000001, 10_000))
+  tuning = tune(account, [-max_cents], each(0, 0.000001, 10_000), step: 1)
   expect tuning.target.balance > max_cents
 }
 
@@ -39,7 +39,7 @@ test "any account can be tuned, and no cost is negative" (
   flows: Flows,
   rate: Percent,
 ) {
-  tuning = tune(account, flows, rate)
+  tuning = tune(account, flows, rate, step: 1)
   expect [tuning.floor, tuning.target].all(priced => priced.fees >= 0 and priced.idle >= 0)
 }
 
@@ -49,20 +49,20 @@ fn limited_to(most: Overdrafts?, account: Account) -> Account {
 
 test "a limit that's just met changes nothing, and a hundredth less raises the floor" {
   account = account_with(10_000, 3500)
-  met = tune(limited_to(0.03, account), [-100_000, 100_000], 3.65)
+  met = tune(limited_to(0.03, account), [-100_000, 100_000], 3.65, step: 1)
   expect met.floor.balance == 10_000 and met.target.balance == 136_190
 
   // 0.025 overdrafts a year round up to 0.03. They're 3.63875 deviations out.
-  raised = tune(limited_to(0.02, account), [-100_000, 100_000], 3.65)
+  raised = tune(limited_to(0.02, account), [-100_000, 100_000], 3.65, step: 1)
   expect raised.floor.balance == 136_388 and raised.target == raised.floor
 }
 
 test "a limit of 0 can be met at the smallest and the largest outflows" {
   never_overdrawn = limited_to(0, account_with(0, 0))
-  expect tune(never_overdrawn, [-1], 10_000).target.balance == 2
+  expect tune(never_overdrawn, [-1], 10_000, step: 1).target.balance == 2
 
   // This floor is higher than any that can be mandated.
-  largest = tune(never_overdrawn, [-max_cents], 10_000)
+  largest = tune(never_overdrawn, [-max_cents], 10_000, step: 1)
   expect largest.floor.balance > max_cents and largest.target.overdrafts == 0
 }
 
@@ -82,7 +82,7 @@ test "a limit raises the floor to the first cent that meets it, and only if it h
   (account, flows, rate) = sample(seed, 1)
   model = Model { flows, overdraft: account.overdraft, rate }
   most = account.max_overdrafts_per_year else panic("a sample has a limit")
-  unlimited = tune(limited_to(none, account), flows, rate)
+  unlimited = tune(limited_to(none, account), flows, rate, step: 1)
 
   var floor_cents = account.floor_cents
   if unlimited.target.overdrafts > most {
@@ -90,8 +90,8 @@ test "a limit raises the floor to the first cent that meets it, and only if it h
     while model.overdrafts_at(floor_cents) > most { floor_cents += 1 }
   }
 
-  mandated = tune(limited_to(none, Account { ..account, floor_cents }), flows, rate)
-  tuning = tune(account, flows, rate)
+  mandated = tune(limited_to(none, Account { ..account, floor_cents }), flows, rate, step: 1)
+  tuning = tune(account, flows, rate, step: 1)
   expect tuning.floor == mandated.floor and tuning.target == mandated.target
   expect tuning.limit == Limit { most, unlimited: unlimited.target }
 }
@@ -105,7 +105,7 @@ test "no cent that keeps to the floor and the limit is noticeably cheaper" (seed
   (account, flows, rate) = sample(seed, 1)
   model = Model { flows, overdraft: account.overdraft, rate }
   most = account.max_overdrafts_per_year else panic("a sample has a limit")
-  least_cost = noticeably_under(model, tune(account, flows, rate).target)
+  least_cost = noticeably_under(model, tune(account, flows, rate, step: 1).target)
   for balance in account.floor_cents..5000 {
     expect model.overdrafts_at(balance) > most or model.cost_at(balance).total() >= least_cost
   }
@@ -115,7 +115,7 @@ test "nor is one at any scale" (seed: u64) {
   (account, flows, rate) = sample(seed, 10.pow(random.new(seed).between(1, 11)))
   model = Model { flows, overdraft: account.overdraft, rate }
   most = account.max_overdrafts_per_year else panic("a sample has a limit")
-  tuning = tune(account, flows, rate)
+  tuning = tune(account, flows, rate, step: 1)
   least = tuning.floor.balance
   expect least == account.floor_cents or model.overdrafts_at(least - 1) > most
   expect balance_under(model, least, noticeably_under(model, tuning.target)) is none
@@ -188,7 +188,7 @@ test "a floor is rounded up if that costs no more" {
 test "the target is the floor if both multiples are above it and cost more" {
   // Covering $10,000 only just pays, so the dip is narrow.
   account = account_with(each(0, 1), 700)
-  expect 1_000_000 < tune(account, [-1_000_000], 18).target.balance < 1_400_000
+  expect 1_000_000 < tune(account, [-1_000_000], 18, step: 1).target.balance < 1_400_000
   expect tune(account, [-1_000_000], 18, 800_000).target.balance == account.floor_cents
 }
 
@@ -208,7 +208,7 @@ fn sample_step(seed: u64) -> Step {
 // Walks out from the exact target a cent at a time, for an account that has no limit.
 fn slowly_rounded(account: Account, flows: Flows, rate: Percent, step: Step) -> Quote {
   model = Model { flows, overdraft: account.overdraft, rate }
-  exact = tune(account, flows, rate)
+  exact = tune(account, flows, rate, step: 1)
   var down = exact.target.balance, up = exact.target.balance
   while down % step != 0 { down -= 1 }
   while up % step != 0 { up += 1 }
@@ -225,7 +225,7 @@ test "a step gives the cheaper multiple that keeps to the floor and its cost" (s
   account = limited_to(none, limited)
   tuning = tune(account, flows, rate, sample_step(seed))
   expect tuning.target == slowly_rounded(account, flows, rate, sample_step(seed))
-  expect tuning.floor == tune(account, flows, rate).floor
+  expect tuning.floor == tune(account, flows, rate, step: 1).floor
 }
 
 test "it's the rounded target that meets a limit or doesn't" {
