@@ -5,9 +5,11 @@ fn refusal(file: Str) -> Text {
 }
 
 // Returns a file with one account, which has these members as well as those that it needs.
-fn account_with(members: Str) -> Text { `[{"name":"a","overdraft":{"tiers":[]},` + members + "}]" }
+fn file_with_members(members: Str) -> Text {
+  `[{"name":"a","overdraft":{"tiers":[]},` + members + "}]"
+}
 
-fn schedule_with(members: Str) -> Text { `[{"name":"a","overdraft":{` + members + "}}]" }
+fn file_with_schedule(members: Str) -> Text { `[{"name":"a","overdraft":{` + members + "}}]" }
 
 test "an account has a name, a floor and a fee schedule" {
   file = `[{"name":"payroll","floor_cents":500,"overdraft":{"interest_percent":18.5,`
@@ -21,12 +23,12 @@ test "an account has a name, a floor and a fee schedule" {
 }
 
 test "the floor and the overdraft's interest may be left out" {
-  expect parse(schedule_with(`"tiers":[]`))
+  expect parse(file_with_schedule(`"tiers":[]`))
     == [Account { name: "a", floor_cents: 0, overdraft: Schedule { tiers: [] } }]
 }
 
 test "a floor is read exactly" (floor: Cents) {
-  expect parse(account_with("\"floor_cents\":{floor}"))[0].floor_cents == floor
+  expect parse(file_with_members("\"floor_cents\":{floor}"))[0].floor_cents == floor
 }
 
 test "a floor that's misspelled, repeated or not whole cents is refused" {
@@ -39,7 +41,7 @@ test "a floor that's misspelled, repeated or not whole cents is refused" {
     `"floor_cents":-1`,
     `"floor_cents":1000000000000001`,
   )
-  expect refusal(account_with(members)).contains("floor")
+  expect refusal(file_with_members(members)).contains("floor")
 }
 
 test "a fee schedule that's incomplete, misspelled or negative is refused" {
@@ -51,12 +53,12 @@ test "a fee schedule that's incomplete, misspelled or negative is refused" {
     `"tiers":[],"interest":5`,
     `"tiers":[],"interest_percent":-5`,
   )
-  expect refusal(schedule_with(members)).contains("overdraft")
+  expect refusal(file_with_schedule(members)).contains("overdraft")
 }
 
 test "tiers that tie or are out of order are refused" {
   tiers = `{"over_cents":5,"fee_cents":1},{"fee_cents":2,"over_cents":` + each("5", "4") + "}"
-  expect refusal(schedule_with("\"tiers\":[{tiers}]")).contains("rising order")
+  expect refusal(file_with_schedule("\"tiers\":[{tiers}]")).contains("rising order")
 }
 
 test "a name has to be usable as a file's" {
@@ -70,7 +72,7 @@ test "two accounts can't share a name" {
 }
 
 fn limit_in(value: Str) -> Overdrafts? {
-  parse(account_with("\"max_overdrafts_per_year\":{value}"))[0].max_overdrafts_per_year
+  parse(file_with_members("\"max_overdrafts_per_year\":{value}"))[0].max_overdrafts_per_year
 }
 
 test "a limit is read exactly" (limit: Overdrafts) { expect limit_in(limit.text()) == limit }
@@ -82,13 +84,13 @@ test "a limit is read by its value, and null counts as left out" {
 
 test "a limit that isn't a number from 0 to 365 with up to two places is refused" {
   value = each("-0.01", "365.01", "1.005", "1e-400", "1e400", `"1"`, `""`, "false", "[1]")
-  expect refusal(account_with("\"max_overdrafts_per_year\":{value}"))
+  expect refusal(file_with_members("\"max_overdrafts_per_year\":{value}"))
     .contains("max_overdrafts_per_year")
 }
 
 test "a limit that's misspelled, repeated or misplaced is refused" {
   limit = `"max_overdrafts_per_year":1`
-  expect refusal(account_with(`"max_overdrafts":1`)).contains("max_overdrafts")
-  expect refusal(account_with("{limit},{limit}")).contains("max_overdrafts_per_year")
-  expect refusal(schedule_with("\"tiers\":[],{limit}")).contains("isn't allowed here")
+  expect refusal(file_with_members(`"max_overdrafts":1`)).contains("max_overdrafts")
+  expect refusal(file_with_members("{limit},{limit}")).contains("max_overdrafts_per_year")
+  expect refusal(file_with_schedule("\"tiers\":[],{limit}")).contains("isn't allowed here")
 }
