@@ -1,9 +1,18 @@
 # Target Balance Tuner
 
-Chooses the balance to leave in each account after the nightly sweep, so that expected overdraft
-fees plus forgone interest are least. No target is below its account's mandated floor.
+This command-line tool tells a company's treasurer how much cash to leave in each bank account.
+
+Each night, the treasurer moves the spare cash from the operating accounts into a central account,
+where it earns interest. That move is called a *sweep*, and the balance that it leaves behind is the
+account's *target*. A target that's too low risks overdraft fees, and one that's too high leaves
+cash idle. The tool reads each account's fees and its history of daily flows, and looks for the
+target at which the expected fees plus the forgone interest are least. An account may have a
+mandated minimum balance, called its *floor*, and no target is ever below that.
 
 ## Running it
+
+Build the tool, and give it an accounts file, a folder of histories and the rate that cash earns
+elsewhere, in percent a year. This runs it on the files in example/:
 
     stet build
     tmp/main example/accounts.json example/flows --rate 4.5
@@ -15,14 +24,23 @@ payroll     12       0.00     810.77      2.9189      0.1000      3.0189        
 escrow      12  25,000.00  25,000.00      0.0000      3.0822      3.0822          3.0822           0.00
 ```
 
-`--rate` is what cash earns elsewhere, in percent a year. Amounts go in as cents, and are reported
-in dollars. `cost` is the expected daily cost at the target, which is `fees` plus `idle` interest,
-and `at floor` is the cost of holding the floor instead. The cheapest target may accept some
-overdrafts: here one $35 fee is less than the interest on covering payroll all the time.
-`overdrafts/yr` is 365 times the chance that a day which starts at the target ends below zero. Quiet
-days count as days, and an overdraft counts even if it pays no fee.
+Amounts go in as cents, and are reported in dollars. `cost` is the expected daily cost at the
+target, which is `fees` plus `idle` interest, and `at floor` is the cost of holding the floor
+instead. `overdrafts/yr` is 365 times the chance that a day which starts at the target ends below
+zero, whether or not that pays a fee. The cheapest target may accept some overdrafts: here one $35
+fee is less than the interest on covering payroll all the time.
 
-**The accounts file** is a JSON list, like [example/accounts.json](example/accounts.json).
+| Exit code | Meaning |
+|-|-|
+| 0 | Every account was tuned, and no line was skipped. |
+| 1 | The report was printed, but a line was skipped, or an account had no usable history and got no target. |
+| 2 | The command line or the accounts file was refused. |
+| 3 | The report couldn't be written. |
+
+## The accounts file
+
+The accounts file is a JSON list, like [example/accounts.json](example/accounts.json). Each account
+has these fields.
 
 | Field | Meaning |
 |-|-|
@@ -32,9 +50,12 @@ days count as days, and an overdraft counts even if it pays no fee.
 | `overdraft.tiers` | A list of `fee_cents` and `over_cents` (0 if left out), in rising order of `over_cents`. A day that ends overdrawn by more than `over_cents` pays that fee, for the deepest such tier only. |
 | `overdraft.interest_percent` | Yearly interest on the whole overdraft. It's 0 if left out. |
 
-**A history** has a line such as `2026-03-02,-412550` for each day's net flow, which is negative
-when more went out than came in.
-A line that can't be read is reported on standard error with its number, and skipped.
+## The histories
+
+A history has a line such as `2026-03-02,-412550` for each day's net flow, which is negative when
+more went out than came in. A line that can't be read is reported on standard error with its number,
+and skipped. An account gets a message and no target if its history is missing, has no valid line,
+or is a link that leads out of its folder.
 
 Lines with one date and different amounts are added up. A line that repeats the date and amount of
 one that was counted is reported and skipped, so exports that overlap don't count it twice. That
@@ -50,10 +71,10 @@ nor the exit code.
 
 Banks list only business days, but idle cash forgoes interest on every day. So between two dates
 that have a counted line, a run of one to four missing dates counts as quiet days with a flow of 0,
-which are included in `days`. None of a longer run is counted, and nothing before the first date or
-after the last. That means that **a quiet spell of five days or more needs its zeros.** An account
-with such runs gets one notice on standard error, with the number of dates that are uncounted. The
-notice doesn't change the exit code.
+which are included in `days` and in every figure. None of a longer run is counted, and nothing
+before the first date or after the last. That means that **a quiet spell of five days or more needs
+its zeros.** An account with such runs gets one notice on standard error, with the number of dates
+that are uncounted. The notice doesn't change the exit code.
 
 **Write an export under another name, and then rename it.** A run then reads all of the old file or
 all of the new one. A history that's seen to change while it's read is either read again or refused.
@@ -64,13 +85,6 @@ limits, and either can give a wrong target with no message:
   halfway through overwriting one can leave a mix that reads the same both times.
 - **A history that's only partly written looks whole,** if it stops at a line's end or in the middle
   of an amount.
-
-| Exit code | Meaning |
-|-|-|
-| 0 | Every account was tuned, and no line was skipped. |
-| 1 | The report was printed, but a line was skipped, or an account had no usable history and got no target. |
-| 2 | The command line or the accounts file was refused. |
-| 3 | The report couldn't be written. |
 
 ## Limiting overdrafts
 
@@ -118,9 +132,10 @@ payroll     12       0.00     800.00      2.9206      0.0986      3.0192        
 escrow      12  25,000.00  25,000.00      0.0000      3.0822      3.0822          3.0822           0.00
 ```
 
-The exact target is found first. Unless it's a multiple, it's rounded down or up, whichever shows
-the lower `cost $/day`, and down on a tie. The row's costs and overdrafts are those of the rounded
-target. With a large step, it can cost much more than the exact one, and overdraw far more often.
+The tool first finds the *exact target*, which is the one to the cent. Unless that's a multiple,
+it's rounded down or up, whichever shows the lower `cost $/day`, and down on a tie. The row's costs
+and overdrafts are those of the rounded target. With a large step, it can cost much more than the
+exact one, and overdraw far more often.
 
 **The floor comes before a round amount.** A target is never rounded to below the floor, or to a
 multiple that costs more than the floor. If that rules out both multiples, the target is the floor,
@@ -158,78 +173,34 @@ limit or a step adds little. These runs had a drawn payment of $20,000 to $56,00
 
 ## What's proved, and what's only tested
 
-The rules below are proved for every input, unless the run crashes. **That the costs and overdrafts
-are right, and that the target is the cheapest, are only tested.** The rules take those figures as
-the model gives them. The *exact target* is the one before any rounding to a step.
+**That the costs and overdrafts are right, and that the target is the cheapest, are only tested.**
+The proofs take those figures as the model gives them. These rules are proved for every input,
+unless the run crashes, as it would on an overflow:
 
-Targets:
 - A target is a whole number of cents, and is never below the floor that was read for its account.
-- It never costs more than the floor that's shown. The two costs are compared on every run, rounded
-  as in the report, and the floor is kept if the target would cost more.
-- The search always ends. What it finds is the exact target if the saving shows in the report, and
-  otherwise the floor is. An exact target above the floor is at most twice the largest outflow.
+- A target never costs more than the floor that's shown, because every run compares the two.
+- No row has more overdrafts a year than its limit. Where the floor was raised, this is checked on
+  every run, and a miss would stop it. A limit never lowers a target or a floor.
+- A step gives the cheaper of the two multiples around the exact target, as far as the floor and its
+  cost allow. A target that isn't a multiple is always the mandated floor.
+- Each history line is added to its own day, or is blank or the header, or is skipped with a message
+  and changes nothing. A repeat is never counted.
+- The days that are priced are the dates with a counted line, and the quiet days between them.
+- An account with a row gets a notice that lines were added up just when some were.
+- A refused accounts file gives no report. If a run that read the accounts exits with 0, no line was
+  skipped and every account got a row.
 
-Round amounts:
-- An exact target that's a multiple of the step stands, so a step of 1 rounds nothing.
-- Any other goes to the cheaper of the two multiples around it, or the lower on a tie. A multiple is
-  ruled out if it's below the floor or costs more than the floor. If both are, the floor is used.
-- A target that isn't a multiple is always the mandated floor.
+These jobs are only tested:
 
-Limits:
-- Each row has its account's own limit, or else the option's, and no more overdrafts a year than
-  that. For a target above a raised floor, this is checked on every run, and a miss would stop it.
-- A row's overdrafts are those of the target that it shows. That its costs are too is only tested.
-- A limit never lowers a target or a floor. One that's already met changes neither of them, nor
-  their costs and overdrafts.
-- Any other limit, even 0, raises the floor to a multiple of the step that meets it. One step less
-  would miss the limit, or be below the unlimited target. The account is then tuned as if that were
-  its mandated floor.
-- The formula for a limit's yearly cost gives 365 times the rise in the daily cost, to the nearest
-  cent with halves up, or 0 if there's no rise.
+- The costs and overdrafts are compared with worked cases and with numerical integration. The tests
+  also check that more cash never overdraws more often, which finding a raised floor relies on.
+- The tests look for an allowed balance that's over 0.01% cheaper than the exact target, by trying
+  every cent or by bounds that cover every cent.
+- Tests cover reading the command line and the accounts file, finding each history and reading all
+  of its lines, noticing that a file has changed, and pricing each row with its own account's fees
+  and flows at the balances that it shows.
+- Tests also cover the printed table and its totals, the other notices, the wording and order of
+  messages, the other exit codes, and that valid input gets a report at all.
 
-Histories:
-- A line with a real date, a comma and signed whole cents is added to its own day and no other,
-  unless it repeats a counted line, or it or the day's total would pass 10^15 cents.
-- A blank line or the header changes nothing. Every other line that isn't added is skipped, changes
-  nothing, and has a message of its own. That includes any later copy of a counted line.
-- The days that are priced are each date with a counted line, once, and a 0 for each date in a run
-  of one to four missing between two of those. The dates in longer runs are counted exactly, for the
-  notice.
-- Adding a 0 at the end, for a date that's already quiet, changes none of the days that are priced.
-- An account with a row gets one notice of lines that were added up if any date has several counted
-  lines, and otherwise none. An account with no target gets none.
-
-The whole run:
-- Every file is read by the one function that checks it for changes. That the check works is only
-  tested.
-- Each account is tuned with the rate and step that were read from the command line.
-- No two accounts share a name, and a refused accounts file gives no report.
-- If a run that read the accounts exits with 0, no line was skipped, and the table was made from a
-  row for every account, in order.
-
-Only tested:
-- That the costs and slopes are right, against worked cases, numerical integration and differences,
-  and that costs are rounded to the nearest $0.0001.
-- That overdrafts a year are right, and are rounded with halves up. That more cash never overdraws
-  more often, which is why no multiple below a raised floor meets the limit.
-- That no other balance that keeps to the floor and the limit is cheaper than the exact target by
-  over 0.01%, before costs are rounded. With a step, that leaves out balances below a raised floor.
-  Small accounts are checked by trying every cent, and large ones by bounds that cover every cent.
-  The tests include lifelike years at the rates where two dips tie, and dips that are very narrow or
-  very close together. The bound that the search relies on is only tested too.
-- Which mistakes in the accounts file or the command line are refused, and how the rest is read,
-  including that the step is a cent if none is given. That a run with valid input succeeds, and that
-  an account with a usable history gets a row.
-- That each account is priced with its own fees and the whole of its own history: finding the file,
-  reading each line, and passing on what was read. That a file which fails partway, or is a link out
-  of its folder, gives no target. It's the runtime that refuses the link.
-- That a history which changes during the run is tuned as one version or gets no target, and that an
-  accounts file is read as one version or refused. The tests make one change, before each file
-  operation in turn.
-- That a quiet date's 0 changes nothing when it's written in the middle of a history.
-- Printing the table: which figure goes in each column, which two costs `limit $/yr` compares, when
-  the limit columns appear, and the totals in the last line.
-- The notices of uncounted dates and short histories, the number and the date in the notice of lines
-  that were added up, the order and wording of messages, and the other exit codes.
-
-Overflow is checked at run time.
+`stet prove --list-claims` lists every claim. `stet prove --thorough` proves them, and
+`stet test --thorough --scripts` runs the tests.
