@@ -17,11 +17,6 @@ pub fn find(listed: [Int]) -> Gaps {
   claim result.quiet == quiet_days(listed) and result.uncounted == uncounted_days(listed)
 
   days = listed.sorted()
-  proof outside_counts(
-    listed,
-    calendar_start,
-    if days.is_empty() { calendar_end } else { days[0] + 1 },
-  )
   var gaps = Gaps {}
   for i in 1..days.size {
     invariant if days.size > 0 { gaps.quiet == quiet_before(listed, days[i - 1] + 1) }
