@@ -152,6 +152,9 @@ fn Run.tune(edit self, account: Account, histories: Path, rate: Percent, step: S
     @tunings == old @tunings and not @is_complete and Log.line called and give_notices never called
   }
 
+  // This passes on what `Run.read_summary` claims, since main's proof is slow without it.
+  claim if @is_complete { old @is_complete and History.add_line never failed }
+
   summary = @read_summary(account, histories) else return
   give_notices(account, summary)
   tuned = tuning.tune(account, summary.flows, rate, step)
